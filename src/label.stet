@@ -1,0 +1,11 @@
+// What a point is labeled with.
+
+// Why a point has no place.
+pub type Reason =
+  | no_place      // The server knows of nothing there.
+  | no_answer     // The server failed, so another run may do better.
+  | bad_position  // The point's latitude or longitude is missing or invalid.
+
+pub type PlaceName = Text where not it.is_blank()
+
+pub type Label = place(PlaceName) | unresolved(Reason)

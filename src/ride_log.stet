@@ -1,0 +1,81 @@
+// Reads a ride log, which is CSV with a header and a row for each point, and writes it with labels.
+import csv
+import ./label { Label }
+import ./position { Position }
+
+const latitude_names: List<Text> = ["lat", "latitude"]
+const longitude_names: List<Text> = ["lon", "lng", "longitude"]
+
+// The marker has a column of its own, so that no place's name can be mistaken for it.
+const label_columns: List<Text> = ["place", "unresolved"]
+
+// `cells` is the point's whole row, including its time. `position` is none if it can't be read.
+pub data Point { cells: List<Text>, position: Position? }
+
+pub data RideLog { columns: List<Text>, points: List<Point> }
+
+pub type HeaderError = missing(Text) | ambiguous(Text) | reserved(Text)
+
+pub HeaderError is Shown {
+  fn text(self) -> LogLine {
+    match self {
+      :missing(name) => "the header has no {name} column"
+      :ambiguous(name) => "the header has more than one {name} column"
+      :reserved(name) => "the header already has a column named {name}"
+    }
+  }
+}
+
+pub fn parse(text: Str) -> RideLog {
+  var reader = csv.named_reader(text, ',')
+  headings = reader.names.map(name => name.trim().lower_ascii())
+  latitude = find_column(headings, latitude_names)
+  longitude = find_column(headings, longitude_names)
+  for name in label_columns {
+    if headings.has(name) { fail HeaderError.reserved(name) }
+  }
+
+  var points = List<Point>()
+  while reader.next() {
+    cells = reader.row
+    points.push(Point { cells, position: position.parse(cells[latitude], cells[longitude]) })
+  }
+
+  RideLog { columns: reader.names, points }
+}
+
+fn find_column(headings: [Text], names: [Text]) -> Int {
+  if headings.count(heading => names.has(heading)) > 1 { fail HeaderError.ambiguous(names[0]) }
+  headings.find_where(heading => names.has(heading)) else fail HeaderError.missing(names[0])
+}
+
+// Returns the log as CSV, with each point's label at the end of its row.
+pub fn RideLog.labeled_text(self, labels: [Label]) -> Text {
+  require labels.size == @points.size
+
+  var writer = csv.Writer.for_programs(',', line_ending: :lf)
+  writer.write_row(@columns + label_columns)
+  for row in labeled_rows(@points, labels) { writer.write_row(row) }
+  writer.take_text()
+}
+
+fn labeled_rows(points: [Point], labels: [Label]) -> List<List<Text>> {
+  require labels.size == points.size
+
+  // Every point is there, unchanged and in its place, followed by its own label.
+  claim result.size == points.size
+  claim every i in 0..points.size { result[i] == points[i].cells + label_cells(labels[i]) }
+
+  List.filled_by(points.size, i => points[i].cells + label_cells(labels[i]))
+}
+
+fn label_cells(label: Label) -> List<Text> {
+  // A point has either a place or an unresolved marker, and never both.
+  claim result.size == 2 and result[0].is_empty() != result[1].is_empty()
+  claim if label is :place(name) { result[0] == name } else { result[0].is_empty() }
+
+  match label {
+    :place(name) => [name, ""]
+    :unresolved(reason) => ["", reason.name]
+  }
+}

@@ -1,0 +1,59 @@
+test "each point keeps its row, and gains a place or a marker" {
+  log = parse("time,lat,lon,note\nt1,51.5,-0.1,\"tea, cake\"\nt2,,,\nt3,0,0,\nt0,1,1,\n")
+  labels: [Label] = [
+    :place("The Mall, London"),
+    :unresolved(:bad_position),
+    :unresolved(:no_place),
+    :unresolved(:no_answer),
+  ]
+  expect log.labeled_text(labels) == """
+    time,lat,lon,note,place,unresolved
+    t1,51.5,-0.1,"tea, cake","The Mall, London",
+    t2,,,,,bad_position
+    t3,0,0,,,no_place
+    t0,1,1,,,no_answer
+
+    """
+}
+
+test "the coordinates are found by their headings" {
+  log = parse("\u{feff}Longitude, LAT ,time\r\n2,1,t1\r\n\r\n2,91,t2\r\n")
+  expect log.points.map(point => point.position)
+    == [some(Position { latitude: 1_000_000, longitude: 2_000_000 }), none]
+}
+
+test "a log may have no points" {
+  expect parse("time,lat,lng").labeled_text([]) == "time,lat,lng,place,unresolved\n"
+}
+
+test "a header that leaves any doubt is refused" {
+  expect parse("") fails HeaderError.missing("lat")
+  expect parse("time,lat\n") fails HeaderError.missing("lon")
+  expect parse("lat,lon,Latitude\n") fails HeaderError.ambiguous("lat")
+  expect parse("lat,lon,Place\n") fails HeaderError.reserved("place")
+}
+
+test "a row that was cut short is refused" {
+  expect parse("time,lat,lon\nt1,1,2\nt2,1") fails csv.ParseError { line: 3, .. }
+}
+
+test "any notes and names can be read back from the output" (rows: List<(Text, label.PlaceName)>) {
+  var input = csv.Writer.for_programs(',')
+  var expected: List<List<Text>> = [["note", "lat", "lon", "place", "unresolved"]]
+  input.write_row(["note", "lat", "lon"])
+  for (note, name) in rows {
+    input.write_row([note, "1", "2"])
+    expected.push([note, "1", "2", name, ""])
+  }
+
+  output = parse(input.take_text()).labeled_text(rows.map(row => Label.place(row.1)))
+  expect csv.rows(output, ',') == expected
+}
+
+test "a damaged log is read or refused, without a panic" (index: u8, new_byte: u8?) {
+  var input = copy "time,lat,lon\r\nt1,-51.5,1e1\n\"t\"\"2\",,\n".bytes
+  at = Int(index) % input.size
+  if new_byte is some(byte) { input[at] = byte } else { input.truncate(at) }
+  log = parse(input.utf8_lossy()) catch _ { return }
+  expect log.points.all(point => point.cells.size == log.columns.size)
+}
