@@ -11,6 +11,8 @@ import ./nominatim
 import ./position { Position, degrees_text }
 
 const timeout = 30s
+const max_attempts = 3
+const backoff_step = 2s  // Each failed attempt waits this much longer than the last.
 
 pub type RequestCount = Int where 1 <= it <= 1_000_000, "must be 1 to 1000000"
 pub type Period = Duration where 0s < it <= 24h, "must be above 0s and at most 24h"
@@ -43,13 +45,25 @@ pub fn Geocoder.new(site: web.Site, rate: Rate) -> Geocoder {
   Geocoder { api: web.Client { site, timeout }, rate }
 }
 
-// Returns the server's answer, or fails if it gives none.
+// Returns the server's answer, or fails if it gives none. A failure that may pass is tried again.
 pub fn Geocoder.look_up(edit self, spot: Position) -> Label {
-  response = match @send(spot) {
-    :done(response) => response
-    :give_up(e, _) | :retry(e) | :busy(e) | :outcome_unknown(e) => fail e
-  }
+  var attempt = 1
+  loop {
+    match @send(spot) {
+      :done(response) => return read_answer(response)
+      :give_up(e, _) => fail e
+      :retry(e) | :busy(e) | :outcome_unknown(e) => {
+        // Even after the last attempt, this holds back the next lookup.
+        Pace.pause(max(e.wait(), backoff_step * attempt))
+        if attempt == max_attempts { fail e }
+      }
+    }
 
+    attempt += 1
+  }
+}
+
+fn read_answer(response: web.Response) -> Label {
   nominatim.read_reply(response.body) else fail error.other("the reply doesn't name a place")
 }
 

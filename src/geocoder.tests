@@ -1,5 +1,4 @@
 // These tests script the server's end of each connection, on a simulated network and clock.
-// There, a request takes 1 ms to arrive.
 import client
 import fake_net
 import test_peers { Step, response_steps, with_peers }
@@ -17,13 +16,16 @@ fn answer(after_ms: Int) -> List<Step> {
 }
 
 // Makes `count` lookups. The server responds to each request with the next of `replies`, and
-// answers at once when they've run out.
+// answers at once when they've run out. Without `faults`, the network adds no delays of its own, so
+// that times are exact.
 fn look_up_against(
   replies: [List<Step>],
   count: Int,
   rate: Rate = one_a_second,
   dials: [fake_net.ConnectOutcome] = [],
+  faults: fake_net.Faults = fake_net.no_faults,
 ) -> Outcome {
+  fake_net.Network.set_faults(faults)
   var requests = List<Text>(), arrivals = List<Int>()
   run = with_peers(
     1000h,
@@ -66,15 +68,84 @@ test "a lookup asks for the road at the spot" {
 
 test "each request comes a gap after the start of the run, or after the last reply" {
   outcome = look_up_against([answer(0), answer(4000)], 3, Rate { requests: 4, per: 1s })
-  expect outcome.arrivals == [251, 502, 4753]
+  expect outcome.arrivals == [250, 500, 4750]
 }
 
 test "a request that's held up in the network isn't followed too closely" {
-  expect look_up_against([], 2, dials: [:delay(900), :delay(0)]).arrivals == [1901, 2902]
+  expect look_up_against([], 2, dials: [:delay(900), :delay(0)]).arrivals == [1900, 2900]
 }
 
 test "a refusal or a reply that can't be read fails that lookup alone" {
   reply = each(response_steps(0, 404, ""), response_steps(0, 200, "<html>"))
   outcome = look_up_against([reply], 2)
-  expect outcome.labels == [none, the_mall] and outcome.arrivals == [1001, 2002]
+  expect outcome.labels == [none, the_mall] and outcome.arrivals == [1000, 2000]
+}
+
+fn status_with_wait(status: Int, seconds: Int) -> List<Step> {
+  head = "HTTP/1.1 {status} Wait\r\nretry-after: {seconds}\r\ncontent-length: 0\r\n\r\n"
+  [test_peers.send(0, head), Step { action: :close }]
+}
+
+const reset: List<Step> = [Step { action: :reset }]
+
+const cut_off: List<Step> = [
+  test_peers.send(0, "HTTP/1.1 200 OK\r\ncontent-length: 99\r\n\r\n\{"),
+  Step { action: :close },
+]
+
+test "a failure that may pass is tried again" {
+  reply = each(response_steps(0, 500, ""), response_steps(0, 429, ""), reset, cut_off)
+  outcome = look_up_against([reply], 1)
+  expect outcome.labels == [the_mall] and outcome.arrivals == [1000, 3000]
+}
+
+test "a server that says nothing is asked again after the timeout" {
+  outcome = look_up_against([[]], 1)
+  expect outcome.labels == [the_mall] and outcome.arrivals == [1000, 33_000]
+}
+
+test "a lookup fails after three attempts, and the next one starts afresh" {
+  outcome = look_up_against([reset, reset, reset, reset], 2)
+  expect outcome.labels == [none, the_mall]
+  expect outcome.arrivals == [1000, 3000, 7000, 13_000, 15_000]
+}
+
+test "a wait that the server asks for is obeyed, even by the next lookup" {
+  wait = status_with_wait(each(429, 503), 60)
+  outcome = look_up_against([wait, wait, wait], 2)
+  expect outcome.labels == [none, the_mall]
+  expect outcome.arrivals == [1000, 61_000, 121_000, 181_000]
+}
+
+test "a retry waits for the rate, if that's slower than the backoff" {
+  outcome = look_up_against([status_with_wait(429, 1)], 1, Rate { requests: 1, per: 1m })
+  expect outcome.arrivals == [60_000, 120_000]
+}
+
+type Reply = good(after_ms: u16) | refused | broken | busy(seconds: u8) | dropped | partial
+type FewRequests = Int where 1 <= it <= 5
+
+fn Reply.steps(self) -> List<Step> {
+  match self {
+    :good(after_ms) => answer(after_ms)
+    :refused => response_steps(0, 400, "")
+    :broken => response_steps(0, 500, "")
+    :busy(seconds) => status_with_wait(429, seconds)
+    :dropped => reset
+    :partial => cut_off
+  }
+}
+
+test "whatever the server and the network do, no period holds too many requests" (
+  replies: [Reply; 8],
+  connect_delays_ms: [u8; 8],
+  requests: FewRequests,
+) {
+  rate = Rate { requests, per: each(1s, 1m) }
+  dials = connect_delays_ms.map(delay => fake_net.ConnectOutcome.delay(Int(delay) * 10))
+  faults = fake_net.Faults { max_delay_ms: 500, short_io_per_1000: 100 }
+  arrivals = look_up_against(replies.map(reply => reply.steps()), 8, rate, dials, faults).arrivals
+  for start in arrivals {
+    expect arrivals.count(at => start <= at < start + rate.per.ms()) <= requests
+  }
 }
