@@ -9,3 +9,6 @@ pub type Reason =
 pub type PlaceName = Text where not it.is_blank()
 
 pub type Label = place(PlaceName) | unresolved(Reason)
+
+// Returns true if the label is what the server said, even if that's that it knows of nothing there.
+pub fn Label.is_answer(self) -> Bool { self is :place(_) | :unresolved(:no_place) }
