@@ -1,0 +1,88 @@
+// Labels a list of log files, one after another, and reports on them.
+import csv
+import io
+import system
+import system
+import ./label { Label }
+import ./ride_log { RideLog }
+import ./tagger { Tagger }
+
+pub data Job { input: Path, output: Path }
+
+// A reason to refuse the whole run before it starts.
+pub type PlanError = not_a_file(Path)
+
+pub PlanError is Shown {
+  fn text(self) -> LogLine {
+    match self {
+      :not_a_file(path) => "{shown(path)} isn't the name of a file"
+    }
+  }
+}
+
+// Each labeled log goes in `folder`, under the name of its original.
+pub fn plan(logs: [Path], folder: Path) -> List<Job> {
+  var jobs = List<Job>()
+  for input in logs {
+    name = input.name() else fail PlanError.not_a_file(input)
+    jobs.push(Job { input, output: "{folder}/{name}" })
+  }
+
+  jobs
+}
+
+// Returns true unless a log couldn't be read or the server failed for some point. It stops at the
+// first log that can't be saved, since the requests for the rest would be wasted too.
+pub fn run(jobs: [Job], edit tagger: Tagger) -> Bool {
+  var total = Tally {}, is_complete = true
+  for job in jobs {
+    log = read_log(job.input) else {
+      is_complete = false
+      continue
+    }
+
+    labels = log.points.map(point => tagger.label(point.position))
+    io.save(job.output, log.labeled_text(labels))
+    if labels.has(:unresolved(:no_answer)) { is_complete = false }
+
+    var tally = Tally {}
+    tally.add(labels)
+    total.add(labels)
+    Console.line("{shown(job.input)}: {tally}")
+  }
+
+  Console.line("Total: {total}")
+  Console.line("Requests: {tagger.geocoder.requests} sent, {tagger.saved} saved")
+  is_complete
+}
+
+// Reports a log that can't be read, and returns none for it.
+fn read_log(path: Path) -> RideLog? {
+  text = io.read_text(path) catch e {
+    Log.line("geotag: skipped {system.unquoted_line(e.unquoted())}")
+    return none
+  }
+
+  ride_log.parse(text) catch e {
+    reason: LogLine = match e {
+      csv.ParseError(problem) => "line {problem.line}: {problem.kind.message()}"
+      ride_log.HeaderError(problem) => "{problem}"
+    }
+
+    Log.line("geotag: skipped {shown(path)}: {reason}")
+    none
+  }
+}
+
+fn shown(path: Path) -> LogLine { system.unquoted_line(path.display()) }
+
+data Tally { labeled: Int = 0, unresolved: Int = 0 }
+
+fn Tally.add(edit self, labels: [Label]) {
+  @labeled += labels.count(label => label is :place(_))
+  @unresolved += labels.count(label => label is :unresolved(_))
+}
+
+Tally is Shown {
+  fn text(self) -> LogLine { "{@labeled} labeled, {@unresolved} unresolved" }
+}

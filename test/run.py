@@ -1,0 +1,87 @@
+#!/usr/bin/env python3
+# Runs the built program against a server on a real socket and the real clock. The server names each
+# place after the spot that it was asked about, so every label's distance can be measured.
+import csv
+import http.server
+import json
+import math
+import os
+import subprocess
+import threading
+import time
+import urllib.parse
+
+arrivals = []
+
+
+class Nominatim(http.server.BaseHTTPRequestHandler):
+    def do_GET(self):
+        arrivals.append(time.monotonic())
+        query = dict(urllib.parse.parse_qsl(urllib.parse.urlsplit(self.path).query))
+        body = json.dumps({"address": {"road": query["lat"], "town": query["lon"]}}).encode()
+        self.send_response(200)
+        self.send_header("Content-Length", str(len(body)))
+        self.end_headers()
+        self.wfile.write(body)
+
+    def log_message(self, *_):
+        pass
+
+
+def in_space(latitude, longitude):
+    """Returns a point's WGS 84 coordinates, in meters from the center of the Earth."""
+    north, east, e2 = math.radians(float(latitude)), math.radians(float(longitude)), 0.00669437999014
+    radius = 6378137 / math.sqrt(1 - e2 * math.sin(north) ** 2)
+    across = radius * math.cos(north)
+    return across * math.cos(east), across * math.sin(east), radius * (1 - e2) * math.sin(north)
+
+
+def write_loop(name, latitude, longitude, points):
+    """Writes a ride that goes round a circle with a radius of about 300 m."""
+    with open(name, "w") as log:
+        log.write("time,lat,lon\n")
+        for second in range(points):
+            north = latitude + 0.003 * math.sin(second / 50)
+            east = longitude + 0.003 * math.cos(second / 50) / math.cos(math.radians(latitude))
+            log.write(f"{second},{north},{(east + 180) % 360 - 180}\n")
+
+
+def check_labels(name, tolerance):
+    """Checks a labeled log against its original, and returns its labels."""
+    with open(name) as original, open(f"labeled/{name}") as labeled:
+        before, after = list(csv.reader(original)), list(csv.reader(labeled))
+    assert [row[:3] for row in after] == before, name
+    for _, latitude, longitude, place, unresolved in after[1:]:
+        assert unresolved == "", (name, unresolved)
+        distance = math.dist(in_space(latitude, longitude), in_space(*place.split(", ")))
+        assert distance <= tolerance, (name, latitude, longitude, place)
+    return [row[3] for row in after[1:]]
+
+
+def geotag(names, tolerance, rate):
+    options = ["--server", os.environ["URL"], "--rate", str(rate), "--tolerance", str(tolerance)]
+    arrivals.clear()
+    run = subprocess.run(
+        [os.environ["PROGRAM"], *options, "--out", "labeled", *names],
+        check=True, stdout=subprocess.PIPE, text=True, timeout=300,
+    )
+    labels = [label for name in names for label in check_labels(name, tolerance)]
+    cells = len(set(labels))
+    assert len(arrivals) == cells, (len(arrivals), cells)
+    assert run.stdout.endswith(f"Requests: {cells} sent, {len(labels) - cells} saved\n"), run.stdout
+    shortest_gap = min(later - earlier for earlier, later in zip(arrivals, arrivals[1:]))
+    assert shortest_gap >= 1 / rate, shortest_gap
+
+
+server = http.server.HTTPServer(("127.0.0.1", int(os.environ["PORT"])), Nominatim)
+threading.Thread(target=server.serve_forever, daemon=True).start()
+
+# These rides cross the equator, the prime meridian and the date line, and come near both poles.
+rides = {"gulf.csv": (0, 0), "fiji.csv": (-16.8, 180), "north.csv": (89.99, 7), "south.csv": (-89.99, 7)}
+for name, (latitude, longitude) in rides.items():
+    write_loop(name, latitude, longitude, points=400)
+geotag(list(rides), tolerance=100, rate=50)
+
+# This one is as long as a week of riding, at a point each second.
+write_loop("long.csv", 51.5, -0.1, points=600_000)
+geotag(["long.csv"], tolerance=10, rate=1000)
