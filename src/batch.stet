@@ -10,26 +10,44 @@ import ./tagger { Tagger }
 pub data Job { input: Path, output: Path }
 
 // A reason to refuse the whole run before it starts.
-pub type PlanError = not_a_file(Path)
+pub type PlanError = not_a_file(Path) | same_name(Path, Path) | overwrites_a_log(Path)
 
 pub PlanError is Shown {
   fn text(self) -> LogLine {
     match self {
       :not_a_file(path) => "{shown(path)} isn't the name of a file"
+      :same_name(first, second) => "{shown(first)} and {shown(second)} would be saved as one file"
+      :overwrites_a_log(output) => "{shown(output)} is one of the logs, so choose another --out"
     }
   }
 }
 
 // Each labeled log goes in `folder`, under the name of its original.
 pub fn plan(logs: [Path], folder: Path) -> List<Job> {
-  var jobs = List<Job>()
+  var jobs = List<Job>(), by_name = Map<List<u8>, Path>()
   for input in logs {
     name = input.name() else fail PlanError.not_a_file(input)
+    if by_name.get(name.bytes) is some(earlier) { fail PlanError.same_name(earlier, input) }
+    by_name[name.bytes] = input
     jobs.push(Job { input, output: "{folder}/{name}" })
   }
 
+  refuse_overwrites(jobs)
   jobs
 }
+
+// This compares the files themselves, since links give one file several paths.
+fn refuse_overwrites(jobs: [Job]) {
+  inputs = Set.of(jobs.filter_map(job => identity(job.input)))
+  for job in jobs {
+    if identity(job.output) is some(output) and inputs.has(output) {
+      fail PlanError.overwrites_a_log(job.output)
+    }
+  }
+}
+
+// Returns the file's device and inode, or none if there's no such file.
+fn identity(path: Path) -> (Int, Int)? { io.stat(path).map(stat => (stat.device, stat.inode)) }
 
 // Returns true unless a log couldn't be read or the server failed for some point. It stops at the
 // first log that can't be saved, since the requests for the rest would be wasted too.

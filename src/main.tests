@@ -1,7 +1,7 @@
 // These tests run the real main on a simulated machine, against a fake server.
 import server/scenarios {
-  CommandResult, FakeResponse, PeerRequest, Peers, peer_address, read_file, run_command, set_peer,
-  write_file,
+  CommandResult, FakeResponse, PeerRequest, Peers, check_all_or_nothing, peer_address, read_file,
+  run_command, set_peer, write_file,
 }
 
 with scenarios
@@ -134,5 +134,33 @@ test "a wrong command line is refused" {
     )
     run = run_command(command(arguments))
     expect run.exit_code == 2 and run.stderr.contains(named) and Peers.arrivals.is_empty()
+  })
+}
+
+test "an original log is never overwritten" {
+  with_rides(() => {
+    run = run_command(command("rides/monday.csv", out: each("rides", "./rides/", "rides/../rides")))
+    expect run.exit_code == 2 and run.stderr.contains("is one of the logs")
+    expect read_file("rides/monday.csv") == monday and Peers.arrivals.is_empty()
+  })
+}
+
+test "two logs with one name are refused, since one would replace the other" {
+  with_rides(() => {
+    write_file("older/monday.csv", tuesday)
+    expect run_command(command("rides/monday.csv older/monday.csv")) == CommandResult {
+      exit_code: 2,
+      stderr: "geotag: rides/monday.csv and older/monday.csv would be saved as one file\n",
+    }
+  })
+}
+
+test "after a kill, a power cut or a disk failure, a labeled log is the old one or the new one" {
+  with_rides(() => {
+    write_file("labeled/monday.csv", "an earlier run's labels")
+
+    // This log needs no requests, so a failure of the server can't change what's right.
+    write_file("rides/monday.csv", "time,lat,lon\n08:00:00,,\n")
+    check_all_or_nothing(command("rides/monday.csv"))
   })
 }

@@ -85,3 +85,13 @@ geotag(list(rides), tolerance=100, rate=50)
 # This one is as long as a week of riding, at a point each second.
 write_loop("long.csv", 51.5, -0.1, points=600_000)
 geotag(["long.csv"], tolerance=10, rate=1000)
+
+# A link doesn't hide that an output would replace an original.
+os.mkdir("linked")
+os.symlink("../gulf.csv", "linked/gulf.csv")
+os.symlink("linked", "alias")
+for out, log in [(".", "linked/gulf.csv"), ("alias", "linked/gulf.csv"), ("linked", "gulf.csv")]:
+    options = ["--server", os.environ["URL"], "--rate", "1000", "--tolerance", "100", "--out", out]
+    refused = subprocess.run([os.environ["PROGRAM"], *options, log], capture_output=True, text=True)
+    assert refused.returncode == 2, (out, log, refused)
+check_labels("gulf.csv", tolerance=100)
