@@ -1,8 +1,10 @@
 // These tests run the real main on a simulated machine, against a fake server.
+import csv
 import server/scenarios {
   CommandResult, FakeResponse, PeerRequest, Peers, check_all_or_nothing, peer_address, read_file,
   run_command, set_peer, write_file,
 }
+import ./position { degrees_text }
 
 with scenarios
 
@@ -162,5 +164,79 @@ test "after a kill, a power cut or a disk failure, a labeled log is the old one 
     // This log needs no requests, so a failure of the server can't change what's right.
     write_file("rides/monday.csv", "time,lat,lon\n08:00:00,,\n")
     check_all_or_nothing(command("rides/monday.csv"))
+  })
+}
+
+// The server allows two requests a second, so any three have to take at least that.
+fn expect_within_rate() {
+  arrivals = Peers.arrivals.sorted()
+  for i in 2..arrivals.size { expect arrivals[i] - arrivals[i - 2] >= 1s }
+}
+
+test "runs that follow each other stay within the rate" {
+  with_rides(() => {
+    for _ in 0..3 {
+      expect run_command(command("rides/monday.csv")).exit_code == 0
+    }
+
+    expect Peers.arrivals.size == 6
+    expect_within_rate()
+  })
+}
+
+// ## A model
+// These rides stay within two cells of 0,0, so that they often come back to a cell. There, a cell
+// for 100 m is 633 microdegrees high and 635 wide.
+
+type Nearby = Int where -1200 <= it <= 1200
+type Ride = [(Nearby, Nearby); 12]
+
+fn ride_text(ride: Ride) -> Text {
+  var text = "time,lat,lon\n"
+  for i, (north, east) in ride { text.add("{i},{degrees_text(north)},{degrees_text(east)}\n") }
+  text
+}
+
+fn expected_place(north: Int, east: Int) -> Text {
+  latitude = north - north.floor_mod(633) + 316
+  longitude = east - east.floor_mod(635) + 317
+  "{degrees_text(latitude)} {degrees_text(longitude)}"
+}
+
+// Checks that every point came out in order, and returns the label's two cells for each.
+fn labels_of(ride: Ride) -> List<List<Text>> {
+  output = csv.rows(read_file("labeled/ride.csv") else panic("the log was saved"), ',')
+  expect output.map(row => row[..3].join(",")) == ride_text(ride).lines().map(line => Text(line))
+  output[1..].map(row => copy row[3..])
+}
+
+test "each point gets its own cell's place, for one request a cell" (ride: Ride) {
+  with_rides(() => {
+    write_file("ride.csv", ride_text(ride))
+    run = run_command(command("ride.csv"))
+    places = ride.map(((north, east)) => expected_place(north, east))
+    cells = Set.of(places).size
+    for i, label in labels_of(ride) { expect label == [places[i], ""] }
+    expect run.exit_code == 0 and Peers.arrivals.size == cells
+    expect run.stdout.ends_with("Requests: {cells} sent, {ride.size - cells} saved\n")
+    expect_within_rate()
+  })
+}
+
+test "with a tiny cache and a flaky server, no point is lost or gets another's place" (ride: Ride) {
+  with_rides(() => {
+    write_file("ride.csv", ride_text(ride))
+    set_peer("nominatim", :flaky(50))
+    run = run_command(command("--cache-cells 2 --cache-age 3s ride.csv"))
+    var is_complete = true
+    for i, cells in labels_of(ride) {
+      if cells == ["", "no_answer"] {
+        is_complete = false
+      } else {
+        expect cells == [expected_place(ride[i].0, ride[i].1), ""]
+      }
+    }
+
+    expect run.exit_code == if is_complete { 0 } else { 1 }
   })
 }
