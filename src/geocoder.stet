@@ -53,8 +53,11 @@ pub fn Geocoder.look_up(edit self, spot: Position) -> Label {
       :done(response) => return read_answer(response)
       :give_up(e, _) => fail e
       :retry(e) | :busy(e) | :outcome_unknown(e) => {
+        backoff = backoff_step * attempt
+        if e.wait() > backoff { Log.line("geotag: waiting {e.wait()}, as the server asked") }
+
         // Even after the last attempt, this holds back the next lookup.
-        Pace.pause(max(e.wait(), backoff_step * attempt))
+        Pace.pause(max(e.wait(), backoff))
         if attempt == max_attempts { fail e }
       }
     }

@@ -117,6 +117,11 @@ test "a wait that the server asks for is obeyed, even by the next lookup" {
   expect outcome.arrivals == [1000, 61_000, 121_000, 181_000]
 }
 
+test "a wait of more than a day is cut to a day" {
+  outcome = look_up_against([status_with_wait(429, 999_999_999)], 1)
+  expect outcome.arrivals == [1000, 1000 + 24h.ms()]
+}
+
 test "a retry waits for the rate, if that's slower than the backoff" {
   outcome = look_up_against([status_with_wait(429, 1)], 1, Rate { requests: 1, per: 1m })
   expect outcome.arrivals == [60_000, 120_000]

@@ -1,8 +1,8 @@
 // These tests run the real main on a simulated machine, against a fake server.
 import csv
 import server/scenarios {
-  CommandResult, FakeResponse, PeerRequest, Peers, check_all_or_nothing, peer_address, read_file,
-  run_command, set_peer, write_file,
+  Behavior, CommandResult, FakeResponse, PeerRequest, Peers, check_all_or_nothing, peer_address,
+  read_file, run_command, set_peer, set_peer_behavior, write_file,
 }
 import ./position { degrees_text }
 
@@ -92,6 +92,15 @@ test "when the server fails, every point is still written, and the exit code say
       07:00:00,51.5073,-0.1277,,no_answer
 
       """
+  })
+}
+
+test "a long wait is explained" {
+  with_rides(() => {
+    busy = Behavior { response: :status(429), headers: [("retry-after", "20")] }
+    set_peer_behavior("nominatim", busy)
+    run = run_command(command("rides/tuesday.csv"))
+    expect run.stderr.starts_with("geotag: waiting 20s, as the server asked\n")
   })
 }
 
