@@ -17,3 +17,26 @@
 5. A cell that the server has answered isn't asked about again while the answer is cached, and the
    count of requests saved is true.
 6. My original logs are never changed, and a labeled log is never left half written.
+
+## Other rules
+- Requests go one at a time. The gap of `--per` divided by `--rate` is counted from the end of the
+  last request, or the start of the run, so a slow server gets less than its full rate.
+- Runs at the same time don't share the rate. Split it between them.
+- A request times out after 30 s. If it fails in a way that may pass, such as a timeout, a 429 or a
+  5xx, it's tried three times in all. The failures are followed by waits of 2, 4 and 6 s, or by the
+  server's Retry-After if that's longer, up to a day. Redirects aren't followed.
+- A cell that failed is `no_answer` for a minute, and is then asked about again. The run never gives
+  up on the server, so that an outage only costs the cells that came up during it.
+- "Sent" counts every attempt, even one that couldn't connect. "Saved" counts the points that reused
+  an answer, including `no_place`, but not those that reused a failure.
+- A place is "road, town", or whichever of the two the server gives, or else its `display_name`. The
+  town is the first of village, town, city, hamlet and municipality that the address has.
+- Coordinates are rounded down to microdegrees to find the cell, and 180° east is 180° west.
+- The tolerance is in whole meters. Times aren't read or checked, and a log needn't have them.
+- Headings may be in any case, and `latitude`, `longitude` and `lng` work too.
+- A log is skipped whole, before any request for it, if it isn't UTF-8 or valid CSV, has a row of the
+  wrong length, lacks or repeats a coordinate column, or already has `place` or `unresolved`.
+- A labeled log has its original's file name, and replaces any earlier file of that name in `--out`,
+  even one with better labels. Two logs with the same file name are refused.
+- Output lines end in LF, and blank lines are dropped. Cells aren't escaped for a spreadsheet.
+- One log at a time is held in memory, at about 550 bytes a point.
