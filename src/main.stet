@@ -44,6 +44,15 @@ fn server_site(address: cli.Setting) -> web.Site {
 
 // Returns true if every log was read and every lookup was answered.
 fn run(options: Options, site: web.Site, jobs: [batch.Job]) -> Bool {
+  // The run goes by the options that were given.
+  claim before Geocoder.new(_, rate) { rate.requests == options.rate and rate.per == options.per }
+  claim before geocoder.new_pace(rate) { rate.requests == options.rate and rate.per == options.per }
+  claim before Tagger.new(_, tolerance, max_cells, max_age) {
+    tolerance == options.tolerance
+      and max_cells == options.cache_cells
+      and max_age == options.cache_age
+  }
+
   rate = Rate { requests: options.rate, per: options.per }
   server = Geocoder(site, rate)
   var labeler = Tagger(server, options.tolerance, options.cache_cells, options.cache_age)

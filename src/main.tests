@@ -4,6 +4,7 @@ import server/scenarios {
   Behavior, CommandResult, FakeResponse, PeerRequest, Peers, check_all_or_nothing, peer_address,
   read_file, run_command, set_peer, set_peer_behavior, write_file,
 }
+import system { FakeEnv }
 import ./position { degrees_text }
 
 with scenarios
@@ -190,6 +191,66 @@ test "runs that follow each other stay within the rate" {
 
     expect Peers.arrivals.size == 6
     expect_within_rate()
+  })
+}
+
+// ## Each option has its effect
+
+// Labels a ride with a point at each of these latitudes, in microdegrees, on the prime meridian.
+fn label_ride(latitudes: [Int], options: Str) -> CommandResult {
+  rows = latitudes.map(latitude => "{degrees_text(latitude)},0\n")
+  write_file("ride.csv", "lat,lon\n" + rows.join(""))
+  run_command(command("{options} ride.csv"))
+}
+
+test "requests are as far apart as --rate and --per say, and no further" {
+  with_rides(() => {
+    (options, gap) = each(
+      ("--rate 30 --per 1m", 2s),
+      ("--rate 1 --per 1h", 1h),
+      ("--rate 2 --per 500ms", 250ms),
+      ("--rate 5", 200ms),
+    )
+    started = Clock.now()
+    expect label_ride([0, 1000, 2000, 3000], options).exit_code == 0
+    expect Peers.arrivals.size == 4
+    var last = started
+    for arrival in Peers.arrivals {
+      expect gap <= arrival - last < gap + 100ms
+      last = arrival
+    }
+  })
+}
+
+test "--cache-cells is how many cells are remembered" {
+  with_rides(() => {
+    (options, counts) = each(("--cache-cells 2", "4 sent, 0"), ("--cache-cells 3", "3 sent, 1"))
+    expect label_ride([0, 1000, 2000, 0], options).stdout.ends_with("Requests: {counts} saved\n")
+  })
+}
+
+test "--cache-age is how long an answer is remembered" {
+  with_rides(() => {
+    // At one request an hour, the ride comes back to its first cell after two hours.
+    (age, counts) = each(("119m", "4 sent, 0"), ("121m", "3 sent, 1"))
+    run = label_ride([0, 1000, 2000, 0], "--rate 1 --per 1h --cache-age {age}")
+    expect run.stdout.ends_with("Requests: {counts} saved\n")
+  })
+}
+
+test "the cache keeps a million cells for 30 days, unless it's told otherwise" {
+  words = "--server http://geocoder --rate 2 --tolerance 100 --out labeled ride.csv".words()
+  with Env = FakeEnv { arguments: words.map(word => Text(word)) } {
+    options = cli.read<Options>("geotag")
+    expect options.cache_cells == 1_000_000 and options.cache_age == 30 * 24h
+  }
+}
+
+test "--tolerance sets the size of a cell" {
+  with_rides(() => {
+    // These points are 66 m apart. A cell is 63 m high for 90 m, and 70 m high for 100 m.
+    (options, counts) = each(("--tolerance 90", "2 sent, 0"), ("--tolerance 100", "1 sent, 1"))
+    expect label_ride([0, 600], options).stdout.ends_with("Requests: {counts} saved\n")
   })
 }
 
