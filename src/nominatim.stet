@@ -15,6 +15,9 @@ data Address is Json {
 
 // Returns the label that the body of a successful response gives, or none if it isn't an answer.
 pub fn read_reply(body: [u8]) -> Label? {
+  // Nothing that the server says can pass for a failure, or for a fault in the log.
+  claim if result is some(answer) { answer.is_answer() }
+
   reply = try json.try_decode<Reply>(try body.utf8())
   if reply.error is some(message) {
     return if message == "Unable to geocode" { :unresolved(:no_place) } else { none }
