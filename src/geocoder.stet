@@ -22,6 +22,8 @@ pub data Rate { requests: RequestCount, per: Period }
 
 // Requests are spread evenly, since some servers refuse a burst that's within their rate.
 fn Rate.gap(self) -> Duration {
+  claim never panics
+
   // It's the shortest gap at which no period can hold one request too many.
   claim result.micros() * @requests >= @per.micros()
   claim (result.micros() - 1) * @requests < @per.micros()
@@ -40,6 +42,8 @@ pub fn new_pace(rate: Rate) -> rate_limit.Limiter {
 
 // `requests` counts every attempt, whether or not it was answered.
 pub type Geocoder { api: web.Client, rate: Rate, pub readonly requests: Int = 0 }
+  // The client's own retries wouldn't be paced or counted.
+  claim @api.retry is none
 
 pub fn Geocoder.new(site: web.Site, rate: Rate) -> Geocoder {
   Geocoder { api: web.Client { site, timeout }, rate }
@@ -47,6 +51,10 @@ pub fn Geocoder.new(site: web.Site, rate: Rate) -> Geocoder {
 
 // Returns the server's answer, or fails if it gives none. A failure that may pass is tried again.
 pub fn Geocoder.look_up(edit self, spot: Position) -> Label {
+  // Every attempt is counted, and there are only so many.
+  claim Geocoder.send.calls.size <= max_attempts
+  claim @requests == old @requests + web.Client.send.calls.size
+
   var attempt = 1
   loop {
     match @send(spot) {
@@ -71,6 +79,19 @@ fn read_answer(response: web.Response) -> Label {
 }
 
 fn Geocoder.send(edit self, spot: Position) -> error.Verdict<web.Response> {
+  // It makes one request at most, once it has been given a turn, and counts it.
+  claim before web.Http.send(_, _, _) { rate_limit.wait_for_turn returned _ }
+  claim web.Http.send.calls.size <= 1
+  claim @requests == old @requests + web.Client.send.calls.size
+
+  // The client is never allowed to follow a redirect or to keep the connection.
+  claim before web.Client.send(_, _, request) {
+    request.max_redirects == 0 and request.headers.has(("connection", "close"))
+  }
+
+  // However the request ends, the next one is then held back for a whole gap.
+  claim after web.Client.send(_, _, _) returned _ { Pace.pause((old @rate).gap()) called }
+
   // If a kept connection broke, the client would send the request again without waiting its turn.
   request = web.Request { headers: [("connection", "close"), ("user-agent", "geotag")] }
   (latitude, longitude) = (degrees_text(spot.latitude), degrees_text(spot.longitude))

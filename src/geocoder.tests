@@ -8,8 +8,9 @@ with fake_net, Http = client.new_pool(quiet: true)
 const one_a_second = Rate { requests: 1, per: 1s }
 const london = Position { latitude: 51_507_526, longitude: -127_386 }
 
-// `labels` has none for a lookup that failed. `arrivals` is when each request came, in ms.
-data Outcome { labels: List<Label?>, requests: List<Text>, arrivals: List<Int> }
+// `labels` has none for a lookup that failed. `arrivals` is when each request came, in ms, and
+// `connections` is how many were used.
+data Outcome { labels: List<Label?>, requests: List<Text>, arrivals: List<Int>, connections: Int }
 
 fn answer(after_ms: Int) -> List<Step> {
   response_steps(after_ms, 200, `{"address":{"road":"The Mall"}}`)
@@ -26,7 +27,7 @@ fn look_up_against(
   faults: fake_net.Faults = fake_net.no_faults,
 ) -> Outcome {
   fake_net.Network.set_faults(faults)
-  var requests = List<Text>(), arrivals = List<Int>()
+  var requests = List<Text>(), arrivals = List<Int>(), connections = Set<Int>()
   run = with_peers(
     1000h,
     [test_peers.Server { port: 80, dials }],
@@ -35,13 +36,14 @@ fn look_up_against(
       request = test_peers.read_http_message(edit received) else return []
       requests.push(request)
       arrivals.push(event.at_ms)
+      connections.add(event.connection)
       replies.get(requests.size - 1) else answer(0)
     },
     () => look_up_repeatedly(count, rate),
   )
   (labels, counted) = run.result else panic("the lookups didn't finish")
   expect counted == requests.size
-  Outcome { labels, requests, arrivals }
+  Outcome { labels, requests, arrivals, connections: connections.size }
 }
 
 fn look_up_repeatedly(count: Int, rate: Rate) -> (List<Label?>, Int) {
@@ -64,6 +66,10 @@ test "a lookup asks for the road at the spot" {
   expect outcome.requests[0].starts_with(
     "GET /maps/reverse?format=jsonv2&zoom=17&lat=51.507526&lon=-0.127386 HTTP/1.1"
   )
+}
+
+test "a request names the program, as Nominatim's usage policy asks" {
+  expect look_up_against([], 1).requests[0].contains("\r\nuser-agent: geotag\r\n")
 }
 
 test "each request comes a gap after the start of the run, or after the last reply" {
@@ -127,13 +133,49 @@ test "a retry waits for the rate, if that's slower than the backoff" {
   expect outcome.arrivals == [60_000, 120_000]
 }
 
-type Reply = good(after_ms: u16) | refused | broken | busy(seconds: u8) | dropped | partial
+fn redirect(status: Int) -> List<Step> {
+  head = "HTTP/1.1 {status} Moved\r\nlocation: /maps/reverse/v2\r\ncontent-length: 0\r\n\r\n"
+  [test_peers.send(0, head), Step { action: :close }]
+}
+
+test "a redirect fails the lookup, since following it would be a request out of turn" {
+  outcome = look_up_against([redirect(each(301, 302, 303, 307, 308))], 2)
+  expect outcome.labels == [none, the_mall] and outcome.arrivals == [1000, 2000]
+}
+
+// An answer after which the server leaves the connection open for another request.
+fn answer_and_stay() -> List<Step> {
+  body = `{"address":{"road":"The Mall"}}`
+  [test_peers.send(0, "HTTP/1.1 200 OK\r\ncontent-length: {body.size}\r\n\r\n{body}")]
+}
+
+test "no connection is kept, so a request that's dropped waits its turn to be sent again" {
+  dropped = each(reset, [Step { action: :close }])
+  outcome = look_up_against([answer_and_stay(), dropped], 2)
+  expect outcome.labels == [the_mall, the_mall] and outcome.connections == 3
+
+  // The client gives the server 2 ms to close the first connection, and then closes it itself.
+  expect outcome.arrivals == [1000, 2002, 4002]
+}
+
+type Reply =
+  | good(after_ms: u16)
+  | kept_open
+  | refused
+  | moved
+  | broken
+  | busy(seconds: u8)
+  | dropped
+  | partial
+
 type FewRequests = Int where 1 <= it <= 5
 
 fn Reply.steps(self) -> List<Step> {
   match self {
     :good(after_ms) => answer(after_ms)
+    :kept_open => answer_and_stay()
     :refused => response_steps(0, 400, "")
+    :moved => redirect(302)
     :broken => response_steps(0, 500, "")
     :busy(seconds) => status_with_wait(429, seconds)
     :dropped => reset

@@ -11,6 +11,9 @@ import ./geocoder { Geocoder, Pace, Period, Rate, RequestCount }
 import ./grid { Tolerance }
 import ./tagger { CacheAge, CacheSize, Tagger }
 
+// Every request goes through the one function that paces and counts it.
+claim never uses network except [Geocoder.send]
+
 // Labels each point of the ride logs with its road and town.
 data Options {
   logs: Logs,                          // CSV files with lat and lon columns
