@@ -88,9 +88,18 @@ fn longitude_length(latitude: Int) -> Int { longitude_lengths[latitude.abs() / o
 
 // ## What the claims mean
 
+// Whether two positions are no further apart than `tolerance`, with longitude measured at whichever
+// of their latitudes makes it longer.
+pub spec fn is_within(point: Position, other: Position, tolerance: Tolerance) -> Bool {
+  nearer_equator = min(point.latitude.abs(), other.latitude.abs())
+  north = (point.latitude - other.latitude).abs() * latitude_length
+  east = (point.longitude - other.longitude).abs() * longitude_lengths[nearer_equator / one_degree]
+  square(north) + square(east) <= square(tolerance * 1_000_000)
+}
+
 spec fn square(n: Int) -> Int { n * n }
 
-spec fn Cell.contains(self, point: Position) -> Bool {
+pub spec fn Cell.contains(self, point: Position) -> Bool {
   @latitudes.start <= point.latitude < @latitudes.end
     and @longitudes.start <= point.longitude < @longitudes.end
 }
@@ -114,6 +123,12 @@ proof fn diagonal_fits(height: Int, width: Int, tolerance: Tolerance) {
   claim square(height) + square(width) <= square(tolerance * 1_000_000)
 }
 
+proof fn shorter_has_smaller_square(shorter: Int, longer: Int, unit: Int) {
+  require 0 <= shorter <= longer
+
+  claim square(shorter * unit) <= square(longer * unit)
+}
+
 // Cells never overlap, so every point of a cell shares that cell's answer.
 pub proof fn cells_do_not_overlap(point: Position, other: Position, tolerance: Tolerance) {
   require cell_of(point, tolerance).contains(other)
@@ -124,4 +139,30 @@ pub proof fn cells_do_not_overlap(point: Position, other: Position, tolerance: T
 // The spot that the server is asked about is in the point's own cell.
 pub proof fn center_is_in_the_cell(point: Position, tolerance: Tolerance) {
   claim cell_of(point, tolerance).contains(cell_of(point, tolerance).center())
+}
+
+// No position in a point's cell is further from the point than the tolerance.
+pub proof fn cell_is_within_tolerance(point: Position, other: Position, tolerance: Tolerance) {
+  require cell_of(point, tolerance).contains(other)
+
+  claim is_within(point, other, tolerance)
+
+  cell = cell_of(point, tolerance)
+  latitude = if point.latitude.abs() <= other.latitude.abs() {
+    point.latitude
+  } else {
+    other.latitude
+  }
+
+  prove cell.squared_diagonal_at(latitude) <= square(tolerance * 1_000_000)
+  shorter_has_smaller_square(
+    (point.latitude - other.latitude).abs(),
+    cell.latitudes.end - cell.latitudes.start,
+    latitude_length,
+  )
+  shorter_has_smaller_square(
+    (point.longitude - other.longitude).abs(),
+    cell.longitudes.end - cell.longitudes.start,
+    longitude_lengths[latitude.abs() / one_degree],
+  )
 }
