@@ -51,6 +51,14 @@ pub fn Geocoder.new(site: web.Site, rate: Rate) -> Geocoder {
 
 // Returns the server's answer, or fails if it gives none. A failure that may pass is tried again.
 pub fn Geocoder.look_up(edit self, spot: Position) -> Label {
+  // Each attempt asks about the spot, and the answer is read from the reply to the last one.
+  claim before Geocoder.send(_, asked) { asked == spot }
+  claim if succeeds {
+    last Geocoder.send returned :done(response) and nominatim.read_reply(response.body) == result
+  }
+
+  claim if succeeds { result.is_answer() }
+
   // Every attempt is counted, and there are only so many.
   claim Geocoder.send.calls.size <= max_attempts
   claim @requests == old @requests + web.Client.send.calls.size

@@ -13,6 +13,9 @@ const failure_age = 1m
 pub type CacheSize = Int where it >= 1, "must be at least 1"
 pub type CacheAge = Duration where it > 0s, "must be above 0s"
 
+// A spot that the server was asked about. `label` is its answer, or `no_answer` if it gave none.
+data Lookup { spot: Position, label: Label }
+
 // `saved` counts the points that reused an answer of the server's, and so needed no request.
 pub type Tagger {
   pub readonly geocoder: Geocoder,
@@ -20,7 +23,14 @@ pub type Tagger {
   tolerance: Tolerance,
   cache: lru.Lru<grid.Cell, Label>,
   max_age: CacheAge,
+  lookups: ProofOnly<List<Lookup>> = proof_only([]),
 }
+  claim lru.is_well_formed(@cache)
+
+  // Whatever is cached for a cell came from a lookup inside that cell.
+  claim every cell: grid.Cell {
+    if lru.value_of(@cache, cell) is some(known) { was_looked_up_in(cell, known, @lookups) }
+  }
 
 pub fn Tagger.new(
   take geocoder: Geocoder,
@@ -28,10 +38,28 @@ pub fn Tagger.new(
   max_cells: CacheSize,
   max_age: CacheAge,
 ) -> Tagger {
+  claim result.tolerance == tolerance and result.lookups.is_empty()
+
   Tagger { geocoder, tolerance, cache: lru.Lru.new(max_entries: max_cells, max_weight: 0), max_age }
 }
 
 pub fn Tagger.label(edit self, position: Position?) -> Label {
+  claim if succeeds { @is_right_label(position, result) }
+  claim @tolerance == old @tolerance
+
+  // `lookups` is a true record of what the server was asked, and of what came of it.
+  claim Geocoder.look_up.calls.size <= 1
+  claim if Geocoder.look_up never called { @lookups == old @lookups }
+  claim every Geocoder.look_up(_, spot) returned answer {
+    @lookups == old @lookups + [Lookup { spot, label: answer }]
+  }
+
+  claim if succeeds {
+    every Geocoder.look_up(_, spot) failed _ {
+      @lookups == old @lookups + [Lookup { spot, label: :unresolved(:no_answer) }]
+    }
+  }
+
   // The server is only asked about the center of the point's cell, and never the point itself.
   claim before Geocoder.look_up(_, spot) {
     position is some(point) and spot == grid.cell_of(point, old @tolerance).center()
@@ -47,7 +75,11 @@ pub fn Tagger.label(edit self, position: Position?) -> Label {
     return known
   }
 
-  fresh = ask(edit @geocoder, cell.center())
+  spot = cell.center()
+  fresh = ask(edit @geocoder, spot)
+  @lookups = proof_only(@lookups + [Lookup { spot, label: fresh }])
+  proof grid.center_is_in_the_cell(point, @tolerance)
+
   age = if fresh.is_answer() { @max_age } else { failure_age }
   _ = @cache.put(cell, fresh, weight: 0, expires: Clock.monotonic() + age)
   fresh
@@ -58,5 +90,34 @@ fn ask(edit server: Geocoder, spot: Position) -> Label {
     (latitude, longitude) = (degrees_text(spot.latitude), degrees_text(spot.longitude))
     Log.line("geotag: no answer for {latitude},{longitude}: {e}")
     :unresolved(:no_answer)
+  }
+}
+
+// ## What the claims mean
+
+// A point gets what came of a lookup inside its own cell, unless it has no position.
+pub spec fn Tagger.is_right_label(self, position: Position?, label: Label) -> Bool {
+  point = position else return label is :unresolved(:bad_position)
+  was_looked_up_in(grid.cell_of(point, @tolerance), label, @lookups)
+}
+
+spec fn was_looked_up_in(cell: grid.Cell, label: Label, lookups: [Lookup]) -> Bool {
+  any lookup in lookups { cell.contains(lookup.spot) and lookup.label == label }
+}
+
+// No label was looked up further from its point than the tolerance.
+pub proof fn labels_are_within_tolerance(tagger: Tagger, point: Position, label: Label) {
+  require tagger.is_right_label(point, label)
+
+  claim any lookup in tagger.lookups {
+    lookup.label == label and grid.is_within(point, lookup.spot, tagger.tolerance)
+  }
+
+  prove every lookup in tagger.lookups {
+    if grid.cell_of(point, tagger.tolerance).contains(lookup.spot) {
+      grid.is_within(point, lookup.spot, tagger.tolerance)
+    }
+  } by {
+    grid.cell_is_within_tolerance(point, lookup.spot, tagger.tolerance)
   }
 }
