@@ -65,6 +65,9 @@ pub fn Geocoder.look_up(edit self, spot: Position) -> Label {
 
   var attempt = 1
   loop {
+    // Stating this saves the prover a long search.
+    invariant Geocoder.send.calls.size == attempt - 1 and attempt <= max_attempts
+
     match @send(spot) {
       :done(response) => return read_answer(response)
       :give_up(e, _) => fail e

@@ -1,6 +1,7 @@
 // Labels points, by asking the server once about each cell and reusing its answer.
 import error
 import lru
+import web
 import ./geocoder { Geocoder }
 import ./grid { Tolerance }
 import ./label { Label }
@@ -25,7 +26,7 @@ pub type Tagger {
   max_age: CacheAge,
   lookups: ProofOnly<List<Lookup>> = proof_only([]),
 }
-  claim lru.is_well_formed(@cache)
+  claim lru.is_well_formed(@cache) and @cache.max_weight == 0
 
   // Whatever is cached for a cell came from a lookup inside that cell.
   claim every cell: grid.Cell {
@@ -38,7 +39,8 @@ pub fn Tagger.new(
   max_cells: CacheSize,
   max_age: CacheAge,
 ) -> Tagger {
-  claim result.tolerance == tolerance and result.lookups.is_empty()
+  claim result.tolerance == tolerance and result.lookups.is_empty() and result.saved == 0
+  claim result.cache.max_entries == max_cells and result.max_age == max_age
 
   Tagger { geocoder, tolerance, cache: lru.Lru.new(max_entries: max_cells, max_weight: 0), max_age }
 }
@@ -65,15 +67,32 @@ pub fn Tagger.label(edit self, position: Position?) -> Label {
     position is some(point) and spot == grid.cell_of(point, old @tolerance).center()
   }
 
+  // A cell's label is cached, and the server isn't asked again unless that has expired or gone.
+  claim if succeeds and position is some(point) {
+    lru.value_of(@cache, grid.cell_of(point, @tolerance)) == result
+  }
+
+  claim before Geocoder.look_up(_, _) {
+    position is some(point)
+      and last Tagger.reuse(_, cell, _) returned none
+      and cell == grid.cell_of(point, old @tolerance)
+  }
+
   // A point that was looked up isn't counted as saved.
   claim Geocoder.look_up.calls.size + @saved <= old @saved + 1
 
+  // A point is counted as saved exactly when it gets an answer without a lookup.
+  claim if succeeds {
+    is_reused = Geocoder.look_up never called and result is :place(_) | :unresolved(:no_place)
+    @saved == old @saved + if is_reused { 1 } else { 0 }
+  }
+
+  // Every request is counted as sent.
+  claim @geocoder.requests == old @geocoder.requests + web.Client.send.calls.size
+
   point = position else return :unresolved(:bad_position)
   cell = grid.cell_of(point, @tolerance)
-  if @cache.get(cell, Clock.monotonic()) is some(known) {
-    if known.is_answer() { @saved += 1 }
-    return known
-  }
+  if @reuse(cell, Clock.monotonic()) is some(known) { return known }
 
   spot = cell.center()
   fresh = ask(edit @geocoder, spot)
@@ -83,6 +102,15 @@ pub fn Tagger.label(edit self, position: Position?) -> Label {
   age = if fresh.is_answer() { @max_age } else { failure_age }
   _ = @cache.put(cell, fresh, weight: 0, expires: Clock.monotonic() + age)
   fresh
+}
+
+// Returns the cell's label if it's cached and hasn't expired, and counts the request that saves.
+fn Tagger.reuse(edit self, cell: grid.Cell, now: MonotonicTime) -> Label? {
+  claim result == lru.live_value_of(old @cache, cell, now)
+
+  known = try @cache.get(cell, now)
+  if known.is_answer() { @saved += 1 }
+  known
 }
 
 fn ask(edit server: Geocoder, spot: Position) -> Label {
