@@ -2,7 +2,6 @@
 import csv
 import io
 import system
-import system
 import ./label { Label }
 import ./ride_log { RideLog }
 import ./tagger { Tagger }
@@ -52,6 +51,21 @@ fn identity(path: Path) -> (Int, Int)? { io.stat(path).map(stat => (stat.device,
 // Returns true unless a log couldn't be read or the server failed for some point. It stops at the
 // first log that can't be saved, since the requests for the rest would be wasted too.
 pub fn run(jobs: [Job], edit tagger: Tagger) -> Bool {
+  // What's saved for a job is its own log, with the labels that were made for that log's points.
+  claim before io.save(path, contents, _) {
+    last read_log(input) returned some(log)
+      and jobs.any(job => identical(job, Job { input, output: path }))
+      and last Tagger.label_all(_, points) returned labels
+      and points == log.points
+      and contents == log.labeled_text(labels).bytes
+  }
+
+  // A run isn't called complete if a log wasn't saved, or if a point got no answer.
+  claim if succeeds and result { io.save.calls.size == jobs.size and io.save never failed }
+  claim if succeeds and result {
+    every Tagger.label_all(_, _) returned labels { not labels.has(:unresolved(:no_answer)) }
+  }
+
   var total = Tally {}, is_complete = true
   for job in jobs {
     log = read_log(job.input) else {
@@ -59,7 +73,7 @@ pub fn run(jobs: [Job], edit tagger: Tagger) -> Bool {
       continue
     }
 
-    labels = log.points.map(point => tagger.label(point.position))
+    labels = tagger.label_all(log.points)
     io.save(job.output, log.labeled_text(labels))
     if labels.has(:unresolved(:no_answer)) { is_complete = false }
 

@@ -6,6 +6,7 @@ import ./geocoder { Geocoder }
 import ./grid { Tolerance }
 import ./label { Label }
 import ./position { Position, degrees_text }
+import ./ride_log { Point }
 
 // A failure is cached for this long, so that it isn't repeated for each point that follows in the
 // same cell, but a ride that comes back later gets another try.
@@ -45,7 +46,19 @@ pub fn Tagger.new(
   Tagger { geocoder, tolerance, cache: lru.Lru.new(max_entries: max_cells, max_weight: 0), max_age }
 }
 
-pub fn Tagger.label(edit self, position: Position?) -> Label {
+pub fn Tagger.label_all(edit self, points: [Point]) -> List<Label> {
+  // Each label is for the point in the same place.
+  claim if succeeds {
+    result.size == points.size
+      and every i in 0..points.size { @is_right_label(points[i].position, result[i]) }
+  }
+
+  claim @tolerance == old @tolerance
+
+  points.map(point => @label(point.position))
+}
+
+fn Tagger.label(edit self, position: Position?) -> Label {
   claim if succeeds { @is_right_label(position, result) }
   claim @tolerance == old @tolerance
 
