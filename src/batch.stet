@@ -23,6 +23,15 @@ pub PlanError is Shown {
 
 // Each labeled log goes in `folder`, under the name of its original.
 pub fn plan(logs: [Path], folder: Path) -> List<Job> {
+  // There's a job for each log, in order, and all of them have passed the check for overwrites.
+  claim if succeeds {
+    result.size == logs.size and every i in 0..logs.size { identical(result[i].input, logs[i]) }
+  }
+
+  claim if succeeds {
+    last refuse_overwrites(checked) returned _ and identical(checked, result[..])
+  }
+
   var jobs = List<Job>(), by_name = Map<List<u8>, Path>()
   for input in logs {
     name = input.name() else fail PlanError.not_a_file(input)

@@ -14,6 +14,13 @@ import ./tagger { CacheAge, CacheSize, Tagger }
 // Every request goes through the one function that paces and counts it.
 claim never uses network except [Geocoder.send]
 
+// A file is only ever written by a whole, durable save, to an output that the plan has accepted.
+claim never uses files except [files.read, io.make_folders, io.save]
+
+claim before io.save(path, _, durable) {
+  durable and last batch.plan(_, _) returned jobs and jobs.any(job => identical(job.output, path))
+}
+
 // Labels each point of the ride logs with its road and town.
 data Options {
   logs: Logs,                          // CSV files with lat and lon columns

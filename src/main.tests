@@ -157,6 +157,17 @@ test "an original log is never overwritten" {
   })
 }
 
+test "a log that can't even be looked at refuses the run, since it could be one of the outputs" {
+  with_rides(() => {
+    write_file("private/old.csv", tuesday)
+    scenarios.main_host().edit_disk(disk => { disk.denied = ["private/old.csv"] })
+    expect run_command(command("rides/monday.csv private/old.csv"))
+      == CommandResult { exit_code: 2, stderr: "geotag: \"private/old.csv\": access is denied\n" }
+
+    expect Peers.arrivals.is_empty()
+  })
+}
+
 test "two logs with one name are refused, since one would replace the other" {
   with_rides(() => {
     write_file("older/monday.csv", tuesday)

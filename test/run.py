@@ -86,12 +86,26 @@ geotag(list(rides), tolerance=100, rate=50)
 write_loop("long.csv", 51.5, -0.1, points=600_000)
 geotag(["long.csv"], tolerance=10, rate=1000)
 
-# A link doesn't hide that an output would replace an original.
+# A link doesn't hide that an output would replace an original, whether its own or another log's.
 os.mkdir("linked")
 os.symlink("../gulf.csv", "linked/gulf.csv")
 os.symlink("linked", "alias")
-for out, log in [(".", "linked/gulf.csv"), ("alias", "linked/gulf.csv"), ("linked", "gulf.csv")]:
+os.mkdir("crossed")
+os.symlink("../gulf.csv", "crossed/fiji.csv")
+os.mkdir("hard_linked")
+os.link("gulf.csv", "hard_linked/fiji.csv")
+
+# A symbolic link that leads out of --out is denied before it can be compared with the logs.
+for out, logs, reason in [
+    (".", ["linked/gulf.csv"], "is one of the logs"),
+    ("hard_linked", ["fiji.csv", "gulf.csv"], "is one of the logs"),
+    ("hard_linked", ["gulf.csv", "fiji.csv"], "is one of the logs"),
+    ("alias", ["linked/gulf.csv"], "access is denied"),
+    ("linked", ["gulf.csv"], "access is denied"),
+    ("crossed", ["fiji.csv", "gulf.csv"], "access is denied"),
+    ("crossed", ["gulf.csv", "fiji.csv"], "access is denied"),
+]:
     options = ["--server", os.environ["URL"], "--rate", "1000", "--tolerance", "100", "--out", out]
-    refused = subprocess.run([os.environ["PROGRAM"], *options, log], capture_output=True, text=True)
-    assert refused.returncode == 2, (out, log, refused)
+    refused = subprocess.run([os.environ["PROGRAM"], *options, *logs], capture_output=True, text=True)
+    assert refused.returncode == 2 and reason in refused.stderr, (out, logs, refused)
 check_labels("gulf.csv", tolerance=100)
