@@ -53,6 +53,13 @@ fn find_column(headings: [Text], names: [Text]) -> Int {
 pub fn RideLog.labeled_text(self, labels: [Label]) -> Text {
   require labels.size == @points.size
 
+  // After the header, the writer is given every labeled row, once and in order.
+  claim csv.Writer.write_row.calls.size == @points.size + 1
+  claim before csv.Writer.write_row(_, row) {
+    written = csv.Writer.write_row.calls.size
+    written == 0 or row == @points[written - 1].cells + label_cells(labels[written - 1])
+  }
+
   var writer = csv.Writer.for_programs(',', line_ending: :lf)
   writer.write_row(@columns + label_columns)
   for row in labeled_rows(@points, labels) { writer.write_row(row) }

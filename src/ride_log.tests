@@ -31,6 +31,8 @@ test "a header that leaves any doubt is refused" {
   expect parse("time,lat\n") fails HeaderError.missing("lon")
   expect parse("lat,lon,Latitude\n") fails HeaderError.ambiguous("lat")
   expect parse("lat,lon,Place\n") fails HeaderError.reserved("place")
+  expect parse("lat,lon,unresolved\n") fails HeaderError.reserved("unresolved")
+  expect parse("lat,lon,note,note\n") fails csv.ParseError { kind: :duplicate_column, .. }
 }
 
 test "a row that was cut short is refused" {
@@ -48,6 +50,44 @@ test "any notes and names can be read back from the output" (rows: List<(Text, l
 
   output = parse(input.take_text()).labeled_text(rows.map(row => Label.place(row.1)))
   expect csv.rows(output, ',') == expected
+}
+
+type Column = Int where 0 <= it < 12
+
+// A row's coordinates, where none is a blank row. There are so few that rows often repeat.
+type Fix = (Bool, Bool)?
+
+test "rows that are wide, blank or repeated all come out, with their own positions" (
+  fixes: List<Fix>,
+  latitude_at: Column,
+  longitude_at: Column,
+) {
+  if latitude_at == longitude_at { return }
+  var header = List.filled_by(12, i => Text("field{i}"))
+  header[latitude_at] = "lat"
+  header[longitude_at] = "lon"
+
+  var lines: List<Text> = [header.join(",")], positions = List<Position?>()
+  for fix in fixes {
+    var cells = List.filled(12, Text(""))
+    if fix is some((is_north, is_east)) {
+      (north, east) = (if is_north { 1 } else { -1 }, if is_east { 2 } else { -2 })
+      cells[latitude_at] = "{north}"
+      cells[longitude_at] = "{east}"
+      positions.push(Position { latitude: north * 1_000_000, longitude: east * 1_000_000 })
+    } else {
+      positions.push(none)
+    }
+
+    lines.push(cells.join(","))
+  }
+
+  log = parse(lines.join("\n"))
+  expect log.points.map(point => point.position) == positions
+
+  var expected = "{lines[0]},place,unresolved\n"
+  for i, line in lines[1..] { expected.add("{line},place {i},\n") }
+  expect log.labeled_text(List.filled_by(fixes.size, i => Label.place("place {i}"))) == expected
 }
 
 test "a damaged log is read or refused, without a panic" (index: u8, new_byte: u8?) {
