@@ -87,6 +87,7 @@ test "when the server fails, every point is still written, and the exit code say
     run = run_command(command("rides/tuesday.csv"))
     expect run.exit_code == 1 and run.stdout.ends_with("Requests: 6 sent, 0 saved\n")
     expect run.stderr.contains("geotag: no answer for 51.507526,-0.127386: ")
+    expect not run.stderr.contains("as the server asked")
     expect read_file("labeled/tuesday.csv") == """
       time,lat,lon,place,unresolved
       09:00:00,-85,0,,no_answer
@@ -109,11 +110,13 @@ test "a log that can't be read is reported, and the rest are labeled" {
   with_rides(() => {
     write_file("short.csv", "time,lat,lon\n1,2,3\n4,5\n")
     write_file("ride.gpx", "<gpx>\n")
-    run = run_command(command("gone.csv short.csv ride.gpx rides/monday.csv"))
+    write_file("latin1.csv", concat(["lat,lon,note\n1,2,caf", [u8(0xe9)]]))
+    run = run_command(command("gone.csv short.csv ride.gpx latin1.csv rides/monday.csv"))
     expect run.stderr == """
       geotag: skipped gone.csv: no such file or folder
       geotag: skipped short.csv: line 3: a row has a different number of cells than the header
       geotag: skipped ride.gpx: the header has no lat column
+      geotag: skipped latin1.csv: it isn't UTF-8 text
 
       """
     expect run.exit_code == 1 and Peers.arrivals.size == 2
@@ -128,6 +131,14 @@ test "the run stops when a log can't be saved" {
     run = run_command(command("rides/monday.csv rides/tuesday.csv"))
     expect run.exit_code == 3 and run.stderr.contains("labeled/monday.csv")
     expect Peers.arrivals.size == 2
+  })
+}
+
+test "no request is wasted if the folder for the labeled logs can't be made" {
+  with_rides(() => {
+    write_file("labeled", "")
+    run = run_command(command("rides/monday.csv"))
+    expect run.exit_code == 3 and run.stderr.contains("labeled") and Peers.arrivals.is_empty()
   })
 }
 
@@ -185,6 +196,26 @@ test "after a kill, a power cut or a disk failure, a labeled log is the old one 
     // This log needs no requests, so a failure of the server can't change what's right.
     write_file("rides/monday.csv", "time,lat,lon\n08:00:00,,\n")
     check_all_or_nothing(command("rides/monday.csv"))
+  })
+}
+
+// This uses the server, so it can't expect one exact output as the test above does.
+test "whatever fails, the original is intact, and a labeled log has every point or isn't there" {
+  with_rides(() => {
+    run = simulate(() => run_command(command("rides/monday.csv")))
+    expect read_file("rides/monday.csv") == monday
+    if run.exit_code == 0 { expect read_file("labeled/monday.csv") == labeled_monday }
+    if read_file("labeled/monday.csv") is some(output) {
+      (lines, originals, answered) = (output.lines(), monday.lines(), labeled_monday.lines())
+      expect lines.size == originals.size
+      for i, line in lines {
+        expect line == answered[i] or line == "{originals[i]},,no_answer"
+      }
+    }
+
+    // Another run then finishes the job.
+    expect run_command(command("rides/monday.csv")).exit_code == 0
+    expect read_file("labeled/monday.csv") == labeled_monday
   })
 }
 

@@ -27,4 +27,13 @@ test "a position that's written reads back exactly" (position: Position) {
   expect parse(degrees_text(position.latitude), degrees_text(position.longitude)) == position
 }
 
+type Nanodegrees = Int where -90_000_000_000 <= it <= 90_000_000_000
+
+test "a position with nine places is in the microdegree that it's read as" (exact: Nanodegrees) {
+  sign = if exact < 0 { "-" } else { "" }
+  text = "{sign}{exact.abs() / 1_000_000_000}.{(exact.abs() % 1_000_000_000).zero_pad(9)}"
+  rounded = exact.floor_div(1000)
+  expect parse(text, text) == at(rounded, rounded)
+}
+
 expect degrees_text(-50) == "-0.000050"
