@@ -44,8 +44,11 @@ pub fn new_pace(rate: Rate) -> rate_limit.Limiter {
 pub type Geocoder { api: web.Client, rate: Rate, pub readonly requests: Int = 0 }
   // The client's own retries wouldn't be paced or counted.
   claim @api.retry is none
+  claim every method { @rate == old @rate }
 
 pub fn Geocoder.new(site: web.Site, rate: Rate) -> Geocoder {
+  claim result.rate == rate and result.requests == 0
+
   Geocoder { api: web.Client { site, timeout }, rate }
 }
 
