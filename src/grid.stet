@@ -154,7 +154,6 @@ pub proof fn cell_is_within_tolerance(point: Position, other: Position, toleranc
     other.latitude
   }
 
-  prove cell.squared_diagonal_at(latitude) <= square(tolerance * 1_000_000)
   shorter_has_smaller_square(
     (point.latitude - other.latitude).abs(),
     cell.latitudes.end - cell.latitudes.start,

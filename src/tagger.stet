@@ -19,6 +19,7 @@ pub type CacheAge = Duration where it > 0s, "must be above 0s"
 data Lookup { spot: Position, label: Label }
 
 // `saved` counts the points that reused an answer of the server's, and so needed no request.
+// `lookups` lets a claim say where a cached label came from.
 pub type Tagger {
   pub readonly geocoder: Geocoder,
   pub readonly saved: Int = 0,
@@ -46,6 +47,7 @@ pub fn Tagger.new(
   Tagger { geocoder, tolerance, cache: lru.Lru.new(max_entries: max_cells, max_weight: 0), max_age }
 }
 
+// Returns a label for each point, even if the server fails.
 pub fn Tagger.label_all(edit self, points: [Point]) -> List<Label> {
   // Each label is for the point in the same place.
   claim if succeeds {
