@@ -168,6 +168,20 @@ test "an original log is never overwritten" {
   })
 }
 
+test "an original in --out isn't overwritten by another year's log of the same name" {
+  with_rides(() => {
+    write_file("older/monday.csv", tuesday)
+    run = run_command(command("rides/tuesday.csv rides/monday.csv", out: "older"))
+    expect read_file("older/monday.csv") == tuesday
+    expect run == CommandResult {
+      exit_code: 2,
+      stderr: "geotag: older/monday.csv isn't a labeled log, so move it or choose another --out\n",
+    }
+
+    expect Peers.arrivals.is_empty()
+  })
+}
+
 test "a log that can't even be looked at refuses the run, since it could be one of the outputs" {
   with_rides(() => {
     write_file("private/old.csv", tuesday)
