@@ -5,6 +5,7 @@ import server/scenarios {
   read_file, run_command, set_peer, set_peer_behavior, write_file,
 }
 import system { FakeEnv }
+import tasks
 import ./position { degrees_text }
 
 with scenarios
@@ -179,6 +180,57 @@ test "an original in --out isn't overwritten by another year's log of the same n
     }
 
     expect Peers.arrivals.is_empty()
+  })
+}
+
+// Files that a user may have only one copy of, whether or not this program could label them.
+fn any_original() -> List<u8> {
+  each(
+    copy monday.bytes,
+    copy "lat,lon,place\n1,2,home\n".bytes,
+    copy "place,unresolved,lat,lon\n".bytes,
+    copy "lat,lon,note\n1,2,\"lat,lon,place,unresolved\n\"\n".bytes,
+    copy "time;lat;lon\r1;51,5;0,1\r".bytes,
+    copy "\"time,lat,lon\n".bytes,
+    concat(["lat,lon,caf", [u8(0xe9)]]),
+    List<u8>(),
+  )
+}
+
+test "only a labeled log is replaced, whatever is put in --out and whenever" {
+  with_rides(() => {
+    // Requests are half a second apart. Monday's log takes two, and Tuesday's one more.
+    (name, delay) = each(
+      ("monday.csv", 0ms),
+      ("monday.csv", 250ms),
+      ("monday.csv", 750ms),
+      ("tuesday.csv", 0ms),
+      ("tuesday.csv", 750ms),
+      ("tuesday.csv", 1250ms),
+    )
+    (path, original) = ("labeled/{name}", any_original())
+    if delay == 0ms { write_file(path, original) }
+    run = scenarios.start_command(command("rides/monday.csv rides/tuesday.csv"))
+    if delay > 0ms {
+      _ = tasks.sleep(delay)
+      write_file(path, original)
+    }
+
+    exit_code = run.wait_for_exit(1m)
+    expect scenarios.read_file_bytes(path) == original
+    expect exit_code == if delay == 0ms { 2 } else { 3 }
+    expect run.stderr().contains("{path} isn't a labeled log")
+  })
+}
+
+test "a labeled log from an earlier run is replaced, whatever its columns are" (heading: Text) {
+  with_rides(() => {
+    var earlier = csv.Writer.for_programs(',')
+    earlier.write_row(["note {heading}", "lat", "lon"])
+    write_file("older/monday.csv", earlier.take_text())
+    expect run_command(command("older/monday.csv")).exit_code == 0
+    expect run_command(command("rides/monday.csv")).exit_code == 0
+    expect read_file("labeled/monday.csv") == labeled_monday
   })
 }
 
