@@ -39,7 +39,9 @@
   already has `place` or `unresolved`.
 - If a log or an output can't be looked at, as when its folder is closed to you or it's a link that
   leads out of `--out`, an overwrite can't be ruled out, so the whole run is refused.
-- A labeled log has its original's file name, and replaces any earlier file of that name in `--out`,
-  even one with better labels. Two logs with the same file name are refused.
+- A labeled log has its original's file name, and replaces an earlier labeled log of that name in
+  `--out`, even one with better labels. Two logs with the same file name are refused.
+- A file whose header doesn't end in `place,unresolved` may be an original, so it's never replaced.
+  One that's in the way refuses the run, or stops it at that log if it turns up later.
 - Output lines end in LF, and blank lines are dropped. Cells aren't escaped for a spreadsheet.
 - One log at a time is held in memory, at about 550 bytes a point.

@@ -8,8 +8,12 @@ import ./tagger { Tagger }
 
 pub data Job { input: Path, output: Path }
 
-// A reason to refuse the whole run before it starts.
-pub type PlanError = not_a_file(Path) | same_name(Path, Path) | overwrites_a_log(Path)
+// A reason to refuse the whole run. Only the last can also stop one that has started.
+pub type PlanError =
+  | not_a_file(Path)
+  | same_name(Path, Path)
+  | overwrites_a_log(Path)
+  | not_labeled(Path)
 
 pub PlanError is Shown {
   fn text(self) -> LogLine {
@@ -17,6 +21,8 @@ pub PlanError is Shown {
       :not_a_file(path) => "{shown(path)} isn't the name of a file"
       :same_name(first, second) => "{shown(first)} and {shown(second)} would be saved as one file"
       :overwrites_a_log(output) => "{shown(output)} is one of the logs, so choose another --out"
+      :not_labeled(output) =>
+        "{shown(output)} isn't a labeled log, so move it or choose another --out"
     }
   }
 }
@@ -51,6 +57,16 @@ fn refuse_overwrites(jobs: [Job]) {
     if identity(job.output) is some(output) and inputs.has(output) {
       fail PlanError.overwrites_a_log(job.output)
     }
+
+    check_replaceable(job.output)
+  }
+}
+
+// Any file but a labeled log may be an original, even if this run wasn't given it. What isn't a
+// file at all is left for the save to refuse, since reading a pipe could wait forever.
+fn check_replaceable(output: Path) {
+  if io.stat(output)?.kind == :file and not ride_log.is_labeled(io.read(output)) {
+    fail PlanError.not_labeled(output)
   }
 }
 
@@ -69,6 +85,13 @@ pub fn run(jobs: [Job], edit tagger: Tagger) -> Bool {
       and contents == log.labeled_text(labels).bytes
   }
 
+  // Labeling can take hours, so what a save would replace is checked once that's over.
+  claim before io.save(path, _, _) {
+    after Tagger.label_all(_, _) returned _ {
+      any check_replaceable(checked) returned _ { identical(checked, path) }
+    }
+  }
+
   // A run isn't called complete if a log wasn't saved, or if a point got no answer.
   claim if succeeds and result { io.save.calls.size == jobs.size and io.save never failed }
   claim if succeeds and result {
@@ -83,6 +106,7 @@ pub fn run(jobs: [Job], edit tagger: Tagger) -> Bool {
     }
 
     labels = tagger.label_all(log.points)
+    check_replaceable(job.output)
     io.save(job.output, log.labeled_text(labels))
     if labels.has(:unresolved(:no_answer)) { is_complete = false }
 

@@ -257,7 +257,7 @@ test "two logs with one name are refused, since one would replace the other" {
 
 test "after a kill, a power cut or a disk failure, a labeled log is the old one or the new one" {
   with_rides(() => {
-    write_file("labeled/monday.csv", "an earlier run's labels")
+    write_file("labeled/monday.csv", labeled_monday)
 
     // This log needs no requests, so a failure of the server can't change what's right.
     write_file("rides/monday.csv", "time,lat,lon\n08:00:00,,\n")

@@ -49,6 +49,14 @@ fn find_column(headings: [Text], names: [Text]) -> Int {
   headings.find_where(heading => names.has(heading)) else fail HeaderError.missing(names[0])
 }
 
+// Returns true if a file has the header of a labeled log, which no log that `parse` accepts has.
+pub fn is_labeled(file: [u8]) -> Bool {
+  text = file.utf8_lossy()
+  var reader = csv.reader(text, ',')
+  has_header = reader.next() catch _ { false }
+  has_header and reader.row.last_items(label_columns.size) == label_columns
+}
+
 // Returns the log as CSV, with each point's label at the end of its row.
 pub fn RideLog.labeled_text(self, labels: [Label]) -> Text {
   require labels.size == @points.size
