@@ -105,6 +105,12 @@ test "a failure that may pass is tried again" {
   expect outcome.labels == [the_mall] and outcome.arrivals == [1000, 3000]
 }
 
+test "a reply that has no length and is cut off is tried again" {
+  reply = [test_peers.send(0, "HTTP/1.0 200 OK\r\n\r\n\{\"address\":"), Step { action: :close }]
+  outcome = look_up_against([reply], 1)
+  expect outcome.labels == [the_mall] and outcome.arrivals == [1000, 3000]
+}
+
 test "a server that says nothing is asked again after the timeout" {
   outcome = look_up_against([[]], 1)
   expect outcome.labels == [the_mall] and outcome.arrivals == [1000, 33_000]
