@@ -111,6 +111,23 @@ test "a reply that has no length and is cut off is tried again" {
   expect outcome.labels == [the_mall] and outcome.arrivals == [1000, 3000]
 }
 
+// The rest of a reply after its status and other headers, in each way that HTTP can mark its end.
+fn any_framing(body: Str) -> Text {
+  each(
+    "content-length: {body.size}\r\n\r\n{body}",
+    "transfer-encoding: chunked\r\n\r\n{body.size.hex(1)}\r\n{body}\r\n0\r\n\r\n",
+    "\r\n{body}",
+  )
+}
+
+test "wherever an answer breaks off it's asked for again, and a whole one isn't" {
+  whole = "HTTP/1.1 200 OK\r\n" + any_framing(`{"address":{"road":"The Mall"}}`)
+  sent = each(1..=whole.size)
+  outcome = look_up_against([[test_peers.send(0, whole[..sent]), Step { action: :close }]], 1)
+  expect outcome.labels == [the_mall]
+  expect outcome.arrivals == if sent == whole.size { [1000] } else { [1000, 3000] }
+}
+
 test "a server that says nothing is asked again after the timeout" {
   outcome = look_up_against([[]], 1)
   expect outcome.labels == [the_mall] and outcome.arrivals == [1000, 33_000]
