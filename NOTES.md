@@ -22,9 +22,10 @@
 - Requests go one at a time. The gap of `--per` divided by `--rate` is counted from the end of the
   last request, or the start of the run, so a slow server gets less than its full rate.
 - Runs at the same time don't share the rate. Split it between them.
-- A request times out after 30 s. If it fails in a way that may pass, such as a timeout, a 429 or a
-  5xx, it's tried three times in all. The failures are followed by waits of 2, 4 and 6 s, or by the
-  server's Retry-After if that's longer, up to a day. Redirects aren't followed.
+- A request times out after 30 s. If it fails in a way that may pass, such as a timeout, a 429, a 5xx
+  or a reply that may have been cut off, it's tried three times in all. The failures are followed by
+  waits of 2, 4 and 6 s, or by the server's Retry-After if that's longer, up to a day. Redirects
+  aren't followed.
 - A cell that failed is `no_answer` for a minute, and is then asked about again. The run never gives
   up on the server, so that an outage only costs the cells that came up during it.
 - "Sent" counts every attempt, even one that couldn't connect. "Saved" counts the points that reused

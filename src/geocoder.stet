@@ -71,25 +71,28 @@ pub fn Geocoder.look_up(edit self, spot: Position) -> Label {
     // Stating this saves the prover a long search.
     invariant Geocoder.send.calls.size == attempt - 1 and attempt <= max_attempts
 
-    match @send(spot) {
-      :done(response) => return read_answer(response)
-      :give_up(e, _) => fail e
-      :retry(e) | :busy(e) | :outcome_unknown(e) => {
-        backoff = backoff_step * attempt
-        if e.wait() > backoff { Log.line("geotag: waiting {e.wait()}, as the server asked") }
+    failure = match @send(spot) {
+      :done(response) => {
+        if nominatim.read_reply(response.body) is some(answer) { return answer }
 
-        // Even after the last attempt, this holds back the next lookup.
-        Pace.pause(max(e.wait(), backoff))
-        if attempt == max_attempts { fail e }
+        // A reply that gives no length looks whole even if it was cut off.
+        if not response.maybe_truncated { fail error.other("the reply doesn't name a place") }
+        error.other("the reply doesn't name a place, and may have been cut off")
       }
+      :give_up(e, _) => fail e
+      :retry(e) | :busy(e) | :outcome_unknown(e) => e
     }
 
+    backoff = backoff_step * attempt
+    if failure.wait() > backoff {
+      Log.line("geotag: waiting {failure.wait()}, as the server asked")
+    }
+
+    // Even after the last attempt, this holds back the next lookup.
+    Pace.pause(max(failure.wait(), backoff))
+    if attempt == max_attempts { fail failure }
     attempt += 1
   }
-}
-
-fn read_answer(response: web.Response) -> Label {
-  nominatim.read_reply(response.body) else fail error.other("the reply doesn't name a place")
 }
 
 fn Geocoder.send(edit self, spot: Position) -> error.Verdict<web.Response> {
