@@ -146,6 +146,17 @@ test "a wait that the server asks for is obeyed, even by the next lookup" {
   expect outcome.arrivals == [1000, 61_000, 121_000, 181_000]
 }
 
+test "a wait is obeyed even if the reply that asks for it is cut off" {
+  head = "HTTP/1.1 429 Wait\r\nretry-after: 60\r\ncontent-length: 99\r\n\r\n"
+  outcome = look_up_against([[test_peers.send(0, head), Step { action: :close }]], 1)
+  expect outcome.labels == [the_mall] and outcome.arrivals == [1000, 61_000]
+}
+
+test "a wait that comes with a refusal holds back the next lookup" {
+  outcome = look_up_against([status_with_wait(403, 60)], 2)
+  expect outcome.labels == [none, the_mall] and outcome.arrivals == [1000, 61_000]
+}
+
 test "a wait of more than a day is cut to a day" {
   outcome = look_up_against([status_with_wait(429, 999_999_999)], 1)
   expect outcome.arrivals == [1000, 1000 + 24h.ms()]
