@@ -157,6 +157,25 @@ test "a wait that comes with a refusal holds back the next lookup" {
   expect outcome.labels == [none, the_mall] and outcome.arrivals == [1000, 61_000]
 }
 
+type FailureStatus = Int where 300 <= it <= 599
+
+test "no request comes during a wait, whichever failure asked for it and however that ends" (
+  status: FailureStatus,
+  seconds: u8,
+) {
+  head = "HTTP/1.1 {status} Wait\r\nretry-after: {seconds}\r\n"
+  whole = head + any_framing("Slow down, please")
+  var reply: List<Step> = [test_peers.send(0, whole[..whole.size - each(0, 12)])]
+
+  // With no action, the server stalls until the request times out.
+  if each(none, some(Step { action: :close }), some(Step { action: :reset })) is some(end) {
+    reply.push(Step { ..end, after_ms: 10 })
+  }
+
+  arrivals = look_up_against([reply], 2).arrivals
+  expect arrivals[1] - arrivals[0] >= Int(seconds) * 1000
+}
+
 test "a wait of more than a day is cut to a day" {
   outcome = look_up_against([status_with_wait(429, 999_999_999)], 1)
   expect outcome.arrivals == [1000, 1000 + 24h.ms()]
