@@ -24,8 +24,9 @@
 - Runs at the same time don't share the rate. Split it between them.
 - A request times out after 30 s. If it fails in a way that may pass, such as a timeout, a 429, a 5xx
   or a reply that may have been cut off, it's tried three times in all. The failures are followed by
-  waits of 2, 4 and 6 s, or by the server's Retry-After if that's longer, up to a day. Redirects
-  aren't followed.
+  waits of 2, 4 and 6 s. Redirects aren't followed.
+- After any 4xx or 5xx, or a redirect that arrives whole, the next request also waits for the
+  server's Retry-After, up to a day, even if the failed one isn't tried again.
 - A cell that failed is `no_answer` for a minute, and is then asked about again. The run never gives
   up on the server, so that an outage only costs the cells that came up during it.
 - "Sent" counts every attempt, even one that couldn't connect. "Saved" counts the points that reused

@@ -79,20 +79,24 @@ pub fn Geocoder.look_up(edit self, spot: Position) -> Label {
         if not response.maybe_truncated { fail error.other("the reply doesn't name a place") }
         error.other("the reply doesn't name a place, and may have been cut off")
       }
-      :give_up(e, _) => fail e
+      :give_up(e, refusal) => {
+        hold_back(refusal?.retry_after(Clock.now()) else 0s, backoff: 0s)
+        fail e
+      }
       :retry(e) | :busy(e) | :outcome_unknown(e) => e
     }
 
-    backoff = backoff_step * attempt
-    if failure.wait() > backoff {
-      Log.line("geotag: waiting {failure.wait()}, as the server asked")
-    }
-
     // Even after the last attempt, this holds back the next lookup.
-    Pace.pause(max(failure.wait(), backoff))
+    hold_back(failure.wait(), backoff: backoff_step * attempt)
     if attempt == max_attempts { fail failure }
     attempt += 1
   }
+}
+
+// Delays the next request by the wait that the server asked for, or our own if that's longer.
+fn hold_back(asked: Duration, backoff: Duration) {
+  if asked > backoff { Log.line("geotag: waiting {asked}, as the server asked") }
+  Pace.pause(max(asked, backoff))
 }
 
 fn Geocoder.send(edit self, spot: Position) -> error.Verdict<web.Response> {
@@ -110,7 +114,12 @@ fn Geocoder.send(edit self, spot: Position) -> error.Verdict<web.Response> {
   claim after web.Client.send(_, _, _) returned _ { Pace.pause((old @rate).gap()) called }
 
   // If a kept connection broke, the client would send the request again without waiting its turn.
-  request = web.Request { headers: [("connection", "close"), ("user-agent", "geotag")] }
+  // `truncate_body` keeps the Retry-After of a failure whose body broke off.
+  request = web.Request {
+    headers: [("connection", "close"), ("user-agent", "geotag")],
+    truncate_body: true,
+  }
+
   (latitude, longitude) = (degrees_text(spot.latitude), degrees_text(spot.longitude))
 
   rate_limit.wait_for_turn(Pace)
