@@ -35,6 +35,12 @@ test "a header that leaves any doubt is refused" {
   expect parse("lat,lon,note,note\n") fails csv.ParseError { kind: :duplicate_column, .. }
 }
 
+test "a heading may repeat, if it isn't a coordinate's" {
+  log = parse("time,lat,lon,accuracy,accuracy\nt1,1,2,3,4\n")
+  expect log.labeled_text([:place("Here")])
+    == "time,lat,lon,accuracy,accuracy,place,unresolved\nt1,1,2,3,4,Here,\n"
+}
+
 test "a row that was cut short is refused" {
   expect parse("time,lat,lon\nt1,1,2\nt2,1") fails csv.ParseError { line: 3, .. }
 }
