@@ -41,6 +41,22 @@ test "a heading may repeat, if it isn't a coordinate's" {
     == "time,lat,lon,accuracy,accuracy,place,unresolved\nt1,1,2,3,4,Here,\n"
 }
 
+test "other columns are copied, whatever their headings are" (headings: List<Text>, times: Column) {
+  read_headings = ["lat", "latitude", "lon", "lng", "longitude", "place", "unresolved"]
+  others = headings.filter(heading => not read_headings.has(heading.trim().lower_ascii()))
+  var header: List<Text> = ["lat", "lon"]
+  for _ in 0..times { header.extend(others) }
+  row = List.filled_by(header.size, i => Text("{i}"))
+
+  var input = csv.Writer.for_programs(',')
+  input.write_row(header)
+  input.write_row(row)
+  log = parse(input.take_text())
+  expect log.points[0].position == Position { latitude: 0, longitude: 1_000_000 }
+  expect csv.rows(log.labeled_text([:place("Here")]), ',')
+    == [header + ["place", "unresolved"], row + ["Here", ""]]
+}
+
 test "a row that was cut short is refused" {
   expect parse("time,lat,lon\nt1,1,2\nt2,1") fails csv.ParseError { line: 3, .. }
 }
