@@ -37,8 +37,7 @@
 - The tolerance is in whole meters. Times aren't read or checked, and a log needn't have them.
 - Headings may be in any case, and `latitude`, `longitude` and `lng` work too.
 - A log is skipped whole, before any request for it, if it isn't UTF-8 or valid CSV, has a row of the
-  wrong length, lacks or repeats a coordinate column, repeats any other heading that isn't empty, or
-  already has `place` or `unresolved`.
+  wrong length, lacks or repeats a coordinate column, or already has `place` or `unresolved`.
 - If a log or an output can't be looked at, as when its folder is closed to you or it's a link that
   leads out of `--out`, an overwrite can't be ruled out, so the whole run is refused.
 - A labeled log has its original's file name, and replaces an earlier labeled log of that name in

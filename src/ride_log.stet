@@ -27,8 +27,10 @@ pub HeaderError is Shown {
 }
 
 pub fn parse(text: Str) -> RideLog {
-  var reader = csv.named_reader(text, ',')
-  headings = reader.names.map(name => name.trim().lower_ascii())
+  // A named reader would refuse a log that repeats a heading.
+  var reader = csv.reader(text, ',')
+  columns: List<Text> = if reader.next() { reader.row } else { [] }
+  headings = columns.map(name => name.trim().lower_ascii())
   latitude = find_column(headings, latitude_names)
   longitude = find_column(headings, longitude_names)
   for name in label_columns {
@@ -38,10 +40,14 @@ pub fn parse(text: Str) -> RideLog {
   var points = List<Point>()
   while reader.next() {
     cells = reader.row
+    if cells.size != columns.size {
+      fail csv.ParseError { line: reader.line, kind: :wrong_cell_count }
+    }
+
     points.push(Point { cells, position: position.parse(cells[latitude], cells[longitude]) })
   }
 
-  RideLog { columns: reader.names, points }
+  RideLog { columns, points }
 }
 
 fn find_column(headings: [Text], names: [Text]) -> Int {

@@ -32,7 +32,7 @@ test "a header that leaves any doubt is refused" {
   expect parse("lat,lon,Latitude\n") fails HeaderError.ambiguous("lat")
   expect parse("lat,lon,Place\n") fails HeaderError.reserved("place")
   expect parse("lat,lon,unresolved\n") fails HeaderError.reserved("unresolved")
-  expect parse("lat,lon,note,note\n") fails csv.ParseError { kind: :duplicate_column, .. }
+  expect parse("lat,lon,lon\n") fails HeaderError.ambiguous("lon")
 }
 
 test "a heading may repeat, if it isn't a coordinate's" {
@@ -59,6 +59,13 @@ test "other columns are copied, whatever their headings are" (headings: List<Tex
 
 test "a row that was cut short is refused" {
   expect parse("time,lat,lon\nt1,1,2\nt2,1") fails csv.ParseError { line: 3, .. }
+}
+
+test "so is one that's too long, since its labels would be in the wrong columns" {
+  expect parse("lat,lon\n1,2\n\n51,5,0,1\n") fails csv.ParseError {
+    line: 4,
+    kind: :wrong_cell_count,
+  }
 }
 
 test "any notes and names can be read back from the output" (rows: List<(Text, label.PlaceName)>) {
