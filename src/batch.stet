@@ -95,7 +95,19 @@ pub fn run(jobs: [Job], edit tagger: Tagger) -> Bool {
   // A run isn't called complete if a log wasn't saved, or if a point got no answer.
   claim if succeeds and result { io.save.calls.size == jobs.size and io.save never failed }
   claim if succeeds and result {
+    every job in jobs {
+      any io.save(path, _, _) returned _ { identical(path, job.output) }
+    }
+  }
+
+  claim if succeeds and result {
     every Tagger.label_all(_, _) returned labels { not labels.has(:unresolved(:no_answer)) }
+  }
+
+  // Nothing else makes it incomplete.
+  claim if succeeds and not result {
+    read_log returned none
+      or any Tagger.label_all(_, _) returned labels { labels.has(:unresolved(:no_answer)) }
   }
 
   var total = Tally {}, is_complete = true

@@ -110,6 +110,11 @@ fn Geocoder.send(edit self, spot: Position) -> error.Verdict<web.Response> {
     request.max_redirects == 0 and request.headers.has(("connection", "close"))
   }
 
+  // A reply that it returns is the one that the server gave.
+  claim if succeeds and result is :done(response) {
+    last web.Client.send returned :response(given) and given == response
+  }
+
   // However the request ends, the next one is then held back for a whole gap.
   claim after web.Client.send(_, _, _) returned _ { Pace.pause((old @rate).gap()) called }
 

@@ -71,6 +71,8 @@ pub fn cell_of(point: Position, tolerance: Tolerance) -> Cell {
 
 // The spot that the server is asked about, on behalf of every point in the cell.
 pub fn Cell.center(self) -> Position {
+  claim @latitudes.is_halved_by(result.latitude) and @longitudes.is_halved_by(result.longitude)
+
   Position { latitude: @latitudes.middle(), longitude: @longitudes.middle() }
 }
 
@@ -95,6 +97,11 @@ pub spec fn is_within(point: Position, other: Position, tolerance: Tolerance) ->
   north = (point.latitude - other.latitude).abs() * latitude_length
   east = (point.longitude - other.longitude).abs() * longitude_lengths[nearer_equator / one_degree]
   square(north) + square(east) <= square(tolerance * 1_000_000)
+}
+
+// Whether `angle` is as far from one end as from the other, to the nearest microdegree.
+spec fn Span.is_halved_by(self, angle: Int) -> Bool {
+  ((angle - @start) - (@end - angle)).abs() <= 1
 }
 
 spec fn square(n: Int) -> Int { n * n }

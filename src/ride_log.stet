@@ -94,6 +94,7 @@ fn label_cells(label: Label) -> List<Text> {
   // A point has either a place or an unresolved marker, and never both.
   claim result.size == 2 and result[0].is_empty() != result[1].is_empty()
   claim if label is :place(name) { result[0] == name } else { result[0].is_empty() }
+  claim if label is :unresolved(reason) { result[1] == reason.name }
 
   match label {
     :place(name) => [name, ""]
