@@ -66,6 +66,11 @@ pub fn Geocoder.look_up(edit self, spot: Position) -> Label {
   claim Geocoder.send.calls.size <= max_attempts
   claim @requests == old @requests + web.Client.send.calls.size
 
+  // A failure that may pass is followed by a pause that's as long as the server asked for.
+  claim after Geocoder.send(_, _) returned :retry(e) | :busy(e) | :outcome_unknown(e) {
+    any Pace.pause(pause) returned _ { pause >= e.wait() }
+  }
+
   var attempt = 1
   loop {
     // Stating this saves the prover a long search.

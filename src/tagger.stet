@@ -57,6 +57,12 @@ pub fn Tagger.label_all(edit self, points: [Point]) -> List<Label> {
 
   claim @tolerance == old @tolerance
 
+  // The counts carry on from log to log, and no point adds to both the lookups and the saved.
+  claim @geocoder.requests == old @geocoder.requests + web.Client.send.calls.size
+  claim if succeeds {
+    old @saved <= @saved <= old @saved + points.size - Geocoder.look_up.calls.size
+  }
+
   points.map(point => @label(point.position))
 }
 
