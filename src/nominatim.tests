@@ -6,6 +6,19 @@ test "a place is named by its road and town" {
     == :place("Moor Lane, Naburn")
 }
 
+test "the rest of a full reply is ignored" {
+  body = """
+    \{"place_id":100149,"licence":"Data © OpenStreetMap contributors, ODbL 1.0.","osm_type":"way",
+    "osm_id":280940520,"lat":"-34.440723","lon":"-58.705162","category":"highway","type":"motorway",
+    "place_rank":26,"importance":9.99999999995449e-06,"addresstype":"road","name":null,
+    "display_name":"Autopista Pedro Eugenio Aramburu, El Triángulo, Buenos Aires, Argentina",
+    "address":\{"road":"Autopista Pedro Eugenio Aramburu","village":"El Tri\\u00e1ngulo",
+    "state":"Buenos Aires","ISO3166-2-lvl4":"AR-B","country":"Argentina","country_code":"ar"\},
+    "boundingbox":["-34.44159","-34.4370994","-58.7086067","-58.7044712"]\}
+    """
+  expect read_reply(body) == :place("Autopista Pedro Eugenio Aramburu, El Triángulo")
+}
+
 test "the town is the first of village, town, city, hamlet and municipality that has a name" {
   kinds: List<Text> = ["village", "town", "city", "hamlet", "municipality"]
   var fields: List<Text> = [`"road":"Road"`], named = List<Text>()
