@@ -7,6 +7,19 @@
 - **What does the tolerance bound?** It bounds the distance from a point to the spot that the server
   was asked about. The server names whatever is nearest to that spot, and in empty country that can
   be further away, as it would be for the point itself.
+- **Should a worse run replace a better one?** It does, so running again during an outage turns a
+  labeled log's places into `no_answer`. It could keep the earlier file instead, but that may be of
+  an older version of the ride.
+- **Should one bad row cost a whole log?** A row of the wrong length, as a dying battery leaves at
+  the end, has the log skipped and reported. That row could be marked `bad_position` instead.
+- **How slow can the server be?** One that always takes over 30 s labels nothing. And one that hangs
+  for longer may find our abandoned requests waiting, and read them faster than its rate, which is
+  an exception to rule 3. The timeout could be an option, or the run could wait without one.
+- **Should a run give up on a dead server?** It never does, and spends at least 12 s on each cell.
+- **Should runs at the same time share the rate?** They don't, so two of them send twice as fast.
+- **Should a log that can't be looked at just be skipped?** It refuses the run, with nothing done.
+- **Are rides private?** A new labeled log gets the usual permissions, even if only its owner could
+  read the original.
 
 ## Rules that must always hold
 1. A point always falls in the same cell, and that cell contains it.
@@ -33,7 +46,8 @@
   an answer, including `no_place`, but not those that reused a failure.
 - A place is "road, town", or whichever of the two the server gives, or else its `display_name`. The
   town is the first of village, town, city, hamlet and municipality that the address has.
-- Coordinates are rounded down to microdegrees to find the cell, and 180° east is 180° west.
+- Coordinates are read to about 15 significant digits, and rounded down to microdegrees to find the
+  cell. 180° east is 180° west.
 - The tolerance is in whole meters. Times aren't read or checked, and a log needn't have them.
 - Headings may be in any case, and `latitude`, `longitude` and `lng` work too.
 - A log is skipped whole, before any request for it, if it isn't UTF-8 or valid CSV, has a row of the
@@ -44,5 +58,6 @@
   `--out`, even one with better labels. Two logs with the same file name are refused.
 - A file whose header doesn't end in `place,unresolved` may be an original, so it's never replaced.
   One that's in the way refuses the run, or stops it at that log if it turns up later.
-- Output lines end in LF, and blank lines are dropped. Cells aren't escaped for a spreadsheet.
+- Output lines end in LF, and blank lines and a byte-order mark are dropped. Cells aren't escaped
+  for a spreadsheet.
 - One log at a time is held in memory, at about 550 bytes a point.

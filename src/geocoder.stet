@@ -2,7 +2,8 @@
 //
 // A server counts a request at some moment between our sending it and its reply, and we can't know
 // which. So the gap between two requests is counted from the end of the first, and no delay in the
-// network or in the server can then bring them closer together.
+// network or in the server can then bring them closer together, unless it outlasts the timeout.
+// A request that we gave up on may still be waiting for the server to read it.
 import error
 import rate_limit
 import web

@@ -21,7 +21,7 @@ pub fn parse(latitude: Str, longitude: Str) -> Position? {
 }
 
 // This rounds toward the south and west, because a cell includes its south and west edges. So the
-// cell of the rounded position also contains the exact one.
+// cell of the rounded position also contains the one that was written, to a float's 15 digits.
 fn parse_microdegrees(text: Str, max_degrees: F64) -> Int? {
   degrees = try text.trim().to_float()
   if degrees.abs() > max_degrees { return none }
