@@ -418,3 +418,56 @@ test "with a tiny cache and a flaky server, no point is lost or gets another's p
     expect run.exit_code == if is_complete { 0 } else { 1 }
   })
 }
+
+// ## An earlier labeled log
+
+const at_the_mall = "time,lat,lon\n1,51.5,-0.1\n2,51.5,-0.1\n"
+
+const labeled_at_the_mall = """
+  time,lat,lon,place,unresolved
+  1,51.5,-0.1,"The Mall, London",
+  2,51.5,-0.1,"The Mall, London",
+
+  """
+
+test "an outage doesn't wipe the labels of an earlier run" {
+  with_rides(() => {
+    write_file("monday.csv", at_the_mall)
+    write_file("indoor.csv", "time,lat,lon\n1,,\n")
+    write_file("labeled/monday.csv", labeled_at_the_mall)
+    set_peer("nominatim", :down)
+    run = run_command(command("monday.csv indoor.csv"))
+    expect read_file("labeled/monday.csv") == labeled_at_the_mall
+    expect run.exit_code == 1
+    expect run.stdout == """
+      monday.csv: kept the earlier labeled log
+      indoor.csv: 0 labeled, 1 unresolved
+      Total: 0 labeled, 1 unresolved
+      Requests: 3 sent, 0 saved
+
+      """
+  })
+}
+
+test "even in an outage, a labeled log is replaced if the ride has changed or it's no better" {
+  with_rides(() => {
+    (time, earlier) = each(
+      (3, Text(labeled_at_the_mall)),
+      (2, "time,lat,lon,place,unresolved\n1,51.5,-0.1,,no_answer\n2,51.5,-0.1,,no_answer\n"),
+    )
+    write_file("monday.csv", "time,lat,lon\n1,51.5,-0.1\n{time},51.5,-0.1\n")
+    write_file("labeled/monday.csv", earlier)
+    set_peer("nominatim", :down)
+    run = run_command(command("monday.csv"))
+    expect read_file("labeled/monday.csv")
+      == "time,lat,lon,place,unresolved\n1,51.5,-0.1,,no_answer\n{time},51.5,-0.1,,no_answer\n"
+
+    expect run.exit_code == 1
+    expect run.stdout == """
+      monday.csv: 0 labeled, 2 unresolved
+      Total: 0 labeled, 2 unresolved
+      Requests: 3 sent, 0 saved
+
+      """
+  })
+}
