@@ -11,8 +11,12 @@ import ./position { degrees_text }
 with scenarios
 
 // It names each place after the spot that it was asked about, and knows of nothing beyond 80°
-// south.
-shared type Nominatim { arrivals: List<Moment> = [] }
+// south. It fails with a status for each spot in `failures`, and ends each name with `edition`.
+shared type Nominatim {
+  arrivals: List<Moment> = [],
+  failures: Map<Text, Int> = Map(),
+  edition: Text = "",
+}
 
 Nominatim is Peers {
   fn respond(edit self, request: PeerRequest) -> FakeResponse {
@@ -20,11 +24,13 @@ Nominatim is Peers {
     @arrivals.push(request.at)
     latitude = request.query.get("lat") else panic("a request has a latitude")
     longitude = request.query.get("lon") else panic("a request has a longitude")
+    spot = "{latitude} {longitude}"
+    if @failures.get(spot) is some(status) { return FakeResponse { status } }
     if latitude.to_float() is some(degrees) and degrees < -80.0 {
       return FakeResponse { body: `{"error":"Unable to geocode"}` }
     }
 
-    FakeResponse { body: "\{\"display_name\":\"{latitude} {longitude}\"\}" }
+    FakeResponse { body: "\{\"display_name\":\"{spot}{@edition}\"\}" }
   }
 }
 
@@ -469,5 +475,46 @@ test "even in an outage, a labeled log is replaced if the ride has changed or it
       Requests: 3 sent, 0 saved
 
       """
+  })
+}
+
+// A run over a ride that has two points in its first cell and one in each of two more. Two runs
+// have the same ride if they agree on `is_edited`.
+data Rerun { is_edited: Bool, failing_cells: [Bool; 3] }
+
+test "over any runs, a ride's labeled log is the latest with the fewest no_answer rows" (
+  reruns: [Rerun; 5],
+) {
+  with_rides(() => {
+    var best = "", fewest = 0
+    for i, rerun in reruns {
+      Peers.edition = " of run {i}"
+      Peers.failures = Map()
+      var ride = "time,lat,lon\n", fresh = "time,lat,lon,place,unresolved\n", unanswered = 0
+      for time, cell in [0, 0, 1, 2] {
+        row = "{if rerun.is_edited { time * 2 } else { time }},{degrees_text(cell * 1000)},0"
+        place = expected_place(cell * 1000, 0)
+        ride.add("{row}\n")
+        if rerun.failing_cells[cell] {
+          Peers.failures[place] = 503
+          fresh.add("{row},,no_answer\n")
+          unanswered += 1
+        } else {
+          fresh.add("{row},{place} of run {i},\n")
+        }
+      }
+
+      is_kept = i > 0 and reruns[i - 1].is_edited == rerun.is_edited and fewest < unanswered
+      if not is_kept { (best, fewest) = (fresh, unanswered) }
+
+      write_file("ride.csv", ride)
+      run = run_command(command("ride.csv"))
+      expect read_file("labeled/ride.csv") == best
+      expect run.exit_code == if unanswered == 0 { 0 } else { 1 }
+
+      tally = if is_kept { "0 labeled, 0" } else { "{4 - unanswered} labeled, {unanswered}" }
+      line = if is_kept { "kept the earlier labeled log" } else { "{tally} unresolved" }
+      expect run.stdout.starts_with("ride.csv: {line}\nTotal: {tally} unresolved\n")
+    }
   })
 }
