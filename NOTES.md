@@ -7,9 +7,6 @@
 - **What does the tolerance bound?** It bounds the distance from a point to the spot that the server
   was asked about. The server names whatever is nearest to that spot, and in empty country that can
   be further away, as it would be for the point itself.
-- **Should a worse run replace a better one?** It does, so running again during an outage turns a
-  labeled log's places into `no_answer`. It could keep the earlier file instead, but that may be of
-  an older version of the ride.
 - **Should one bad row cost a whole log?** A row of the wrong length, as a dying battery leaves at
   the end, has the log skipped and reported. That row could be marked `bad_position` instead.
 - **How slow can the server be?** One that always takes over 30 s labels nothing. And one that hangs
@@ -30,6 +27,8 @@
 5. A cell that the server has answered isn't asked about again while the answer is cached, and the
    count of requests saved is true.
 6. My original logs are never changed, and a labeled log is never left half written.
+7. A failing server never leaves me with a labeled log of an unchanged ride that has more
+   `no_answer` rows than the one I had.
 
 ## Other rules
 - Requests go one at a time. The gap of `--per` divided by `--rate` is counted from the end of the
@@ -55,7 +54,9 @@
 - If a log or an output can't be looked at, as when its folder is closed to you or it's a link that
   leads out of `--out`, an overwrite can't be ruled out, so the whole run is refused.
 - A labeled log has its original's file name, and replaces an earlier labeled log of that name in
-  `--out`, even one with better labels. Two logs with the same file name are refused.
+  `--out`, unless that's kept as README.md says. Two logs with the same file name are refused.
+- The earlier labeled log is compared cell by cell, so its quoting and line ends don't matter. One
+  that isn't valid CSV, or has a row of the wrong length, is replaced.
 - A file whose header doesn't end in `place,unresolved` may be an original, so it's never replaced.
   One that's in the way refuses the run, or stops it at that log if it turns up later.
 - Output lines end in LF, and blank lines and a byte-order mark are dropped. Cells aren't escaped

@@ -58,16 +58,18 @@ fn refuse_overwrites(jobs: [Job]) {
       fail PlanError.overwrites_a_log(job.output)
     }
 
-    check_replaceable(job.output)
+    _ = read_replaceable(job.output)
   }
 }
 
-// Any file but a labeled log may be an original, even if this run wasn't given it. What isn't a
-// file at all is left for the save to refuse, since reading a pipe could wait forever.
-fn check_replaceable(output: Path) {
-  if io.stat(output)?.kind == :file and not ride_log.is_labeled(io.read(output)) {
-    fail PlanError.not_labeled(output)
-  }
+// Returns the labeled log that's at `output`, if any. It fails for any other file, which may be an
+// original even if this run wasn't given it. What isn't a file at all is left for the save to
+// refuse, since reading a pipe could wait forever.
+fn read_replaceable(output: Path) -> List<u8>? {
+  if io.stat(output)?.kind != :file { return none }
+  file = io.read(output)
+  if not ride_log.is_labeled(file) { fail PlanError.not_labeled(output) }
+  file
 }
 
 // Returns the file's device and inode, or none if there's no such file.
@@ -88,8 +90,17 @@ pub fn run(jobs: [Job], edit tagger: Tagger) -> Bool {
   // Labeling can take hours, so what a save would replace is checked once that's over.
   claim before io.save(path, _, _) {
     after Tagger.label_all(_, _) returned _ {
-      any check_replaceable(checked) returned _ { identical(checked, path) }
+      any read_replaceable(checked) returned _ { identical(checked, path) }
     }
+  }
+
+  // An earlier labeled log isn't replaced if it's better than the new one.
+  claim before io.save(path, _, _) {
+    last read_log(_) returned some(log)
+      and last Tagger.label_all(_, _) returned labels
+      and last read_replaceable(checked) returned earlier
+      and identical(checked, path)
+      and not (earlier is some(file) and log.is_better_labeled_in(file, labels))
   }
 
   // A run isn't called complete if a log wasn't saved, or if a point got no answer.
@@ -118,9 +129,15 @@ pub fn run(jobs: [Job], edit tagger: Tagger) -> Bool {
     }
 
     labels = tagger.label_all(log.points)
-    check_replaceable(job.output)
-    io.save(job.output, log.labeled_text(labels))
     if labels.has(:unresolved(:no_answer)) { is_complete = false }
+
+    // The two are never mixed, since the earlier one's tolerance is unknown.
+    if read_replaceable(job.output) is some(earlier) and log.is_better_labeled_in(earlier, labels) {
+      Console.line("{shown(job.input)}: kept the earlier labeled log")
+      continue
+    }
+
+    io.save(job.output, log.labeled_text(labels))
 
     var tally = Tally {}
     tally.add(labels)

@@ -1,6 +1,6 @@
 // Reads a ride log, which is CSV with a header and a row for each point, and writes it with labels.
 import csv
-import ./label { Label }
+import ./label { Label, Reason }
 import ./position { Position }
 
 const latitude_names: List<Text> = ["lat", "latitude"]
@@ -61,6 +61,28 @@ pub fn is_labeled(file: [u8]) -> Bool {
   var reader = csv.reader(text, ',')
   has_header = reader.next() catch _ { false }
   has_header and reader.row.last_items(label_columns.size) == label_columns
+}
+
+// Returns true if `file` is a labeled copy of this very log, with fewer `no_answer` than `labels`.
+pub fn RideLog.is_better_labeled_in(self, file: [u8], labels: [Label]) -> Bool {
+  // A run that got every answer always replaces the file.
+  claim if result { labels.has(:unresolved(:no_answer)) }
+
+  unanswered = labels.count(label => label is :unresolved(:no_answer))
+  unanswered > 0 and @unanswered_in(file) is some(earlier) and earlier < unanswered
+}
+
+// Counts the `no_answer` rows of a labeled copy of this log. Returns none for any other file.
+fn RideLog.unanswered_in(self, file: [u8]) -> Int? {
+  table = csv.rows(file.utf8_lossy(), ',') catch _ { return none }
+  if table.size != @points.size + 1 or table[0] != @columns + label_columns { return none }
+
+  rows = table[1..]
+  for i, row in rows {
+    if row.size != table[0].size or row[..@columns.size] != @points[i].cells { return none }
+  }
+
+  rows.count(row => row.last() == Reason.no_answer.name)
 }
 
 // Returns the log as CSV, with each point's label at the end of its row.
