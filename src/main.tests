@@ -132,6 +132,40 @@ test "a log that can't be read is reported, and the rest are labeled" {
   })
 }
 
+test "a row that's cut short costs only that point" {
+  with_rides(() => {
+    (ride, labeled, points) = each(
+      (
+        "time,lat,lon\n1,,\n2,51.5",
+        "time,lat,lon,place,unresolved\n1,,,,bad_position\n2,51.5,,,bad_position\n",
+        2,
+      ),
+      (
+        "time,lat,lon,ele\n1,51.5,-0.1\n2\n3,,,12\n",
+        "time,lat,lon,ele,place,unresolved\n1,51.5,-0.1,,,bad_position\n2,,,,,bad_position\n"
+          + "3,,,12,,bad_position\n",
+        3,
+      ),
+    )
+    write_file("cut.csv", ride)
+    tally = "0 labeled, {points} unresolved"
+    expect run_command(command("cut.csv"))
+      == CommandResult { stdout: "cut.csv: {tally}\nTotal: {tally}\nRequests: 0 sent, 0 saved\n" }
+
+    expect read_file("labeled/cut.csv") == labeled
+  })
+}
+
+test "a row with too many cells, or a quote that never closes, skips the log" {
+  with_rides(() => {
+    write_file("long.csv", each("lat,lon\n51.5\n51,5,0,1\n", "lat,lon\n51.5\n\"51.5"))
+    run = run_command(command("long.csv"))
+    expect run.exit_code == 1 and run.stderr.starts_with("geotag: skipped long.csv: line 3: ")
+    expect run.stdout == "Total: 0 labeled, 0 unresolved\nRequests: 0 sent, 0 saved\n"
+    expect read_file("labeled/long.csv") is none
+  })
+}
+
 test "the run stops when a log can't be saved" {
   with_rides(() => {
     write_file("labeled/monday.csv/in-the-way", "")
