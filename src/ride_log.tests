@@ -119,6 +119,29 @@ test "rows that are wide, blank or repeated all come out, with their own positio
   expect log.labeled_text(List.filled_by(fixes.size, i => Label.place("place {i}"))) == expected
 }
 
+test "a row comes out wherever it's cut, and has a position only if no cell is missing" (
+  cuts: List<u8>,
+  latitude_at: Column,
+  longitude_at: Column,
+) {
+  if latitude_at == longitude_at { return }
+  var header = List.filled_by(12, i => Text("field{i}"))
+  header[latitude_at] = "lat"
+  header[longitude_at] = "lon"
+
+  // Whatever is left of a cell is still a coordinate, so only the count of cells shows the cut.
+  whole = List.filled(12, Text("11")).join(",")
+  rows = cuts.map(cut => Text(whole[..whole.size - Int(cut) % whole.size]))
+  log = parse(header.join(",") + "\n" + rows.join("\n"))
+  expect log.points.size == rows.size
+  for i, point in log.points {
+    missing = 11 - rows[i].count(",")
+    expect point.cells.join(",") == rows[i] + ",".repeat(missing)
+    has_coordinates = point.cells[latitude_at] != "" and point.cells[longitude_at] != ""
+    expect (point.position is not none) == (missing == 0 and has_coordinates)
+  }
+}
+
 test "a damaged log is read or refused, without a panic" (index: u8, new_byte: u8?) {
   var input = copy "time,lat,lon\r\nt1,-51.5,1e1\n\"t\"\"2\",,\n".bytes
   at = Int(index) % input.size
