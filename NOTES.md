@@ -7,8 +7,6 @@
 - **What does the tolerance bound?** It bounds the distance from a point to the spot that the server
   was asked about. The server names whatever is nearest to that spot, and in empty country that can
   be further away, as it would be for the point itself.
-- **Should one bad row cost a whole log?** A row of the wrong length, as a dying battery leaves at
-  the end, has the log skipped and reported. That row could be marked `bad_position` instead.
 - **How slow can the server be?** One that always takes over 30 s labels nothing. And one that hangs
   for longer may find our abandoned requests waiting, and read them faster than its rate, which is
   an exception to rule 3. The timeout could be an option, or the run could wait without one.
@@ -23,7 +21,8 @@
 2. No label was looked up further from my point than the tolerance that I gave: even at its worst
    latitude, a cell's diagonal is no longer than that.
 3. The server never gets requests faster than its rate, even when some fail and are sent again.
-4. Every point comes out, in the order that it went in, with a label or an unresolved marker.
+4. Every row of a saved log comes out, in the order that it went in, with a label or an unresolved
+   marker, and a row with cells missing never gets a place.
 5. A cell that the server has answered isn't asked about again while the answer is cached, and the
    count of requests saved is true.
 6. My original logs are never changed, and a labeled log is never left half written.
@@ -49,8 +48,8 @@
   cell. 180° east is 180° west.
 - The tolerance is in whole meters. Times aren't read or checked, and a log needn't have them.
 - Headings may be in any case, and `latitude`, `longitude` and `lng` work too.
-- A log is skipped whole, before any request for it, if it isn't UTF-8 or valid CSV, has a row of the
-  wrong length, lacks or repeats a coordinate column, or already has `place` or `unresolved`.
+- A log is skipped whole, before any request for it, if it isn't UTF-8 or valid CSV, has a row with
+  too many cells, lacks or repeats a coordinate column, or already has `place` or `unresolved`.
 - If a log or an output can't be looked at, as when its folder is closed to you or it's a link that
   leads out of `--out`, an overwrite can't be ruled out, so the whole run is refused.
 - A labeled log has its original's file name, and replaces an earlier labeled log of that name in

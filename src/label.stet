@@ -4,7 +4,7 @@
 pub type Reason =
   | no_place      // The server knows of nothing there.
   | no_answer     // The server failed, so another run may do better.
-  | bad_position  // The point's latitude or longitude is missing or invalid.
+  | bad_position  // The point's latitude or longitude is missing or invalid, or its row is short.
 
 pub type PlaceName = Text where not it.is_blank()
 

@@ -115,20 +115,20 @@ test "a long wait is explained" {
 
 test "a log that can't be read is reported, and the rest are labeled" {
   with_rides(() => {
-    write_file("short.csv", "time,lat,lon\n1,2,3\n4,5\n")
+    write_file("long.csv", "time,lat,lon\n1,2,3\n4,5,6,7\n")
     write_file("ride.gpx", "<gpx>\n")
     write_file("latin1.csv", concat(["lat,lon,note\n1,2,caf", [u8(0xe9)]]))
-    run = run_command(command("gone.csv short.csv ride.gpx latin1.csv rides/monday.csv"))
+    run = run_command(command("gone.csv long.csv ride.gpx latin1.csv rides/monday.csv"))
     expect run.stderr == """
       geotag: skipped gone.csv: no such file or folder
-      geotag: skipped short.csv: line 3: a row has a different number of cells than the header
+      geotag: skipped long.csv: line 3: a row has a different number of cells than the header
       geotag: skipped ride.gpx: the header has no lat column
       geotag: skipped latin1.csv: it isn't UTF-8 text
 
       """
     expect run.exit_code == 1 and Peers.arrivals.size == 2
     expect read_file("labeled/monday.csv") == labeled_monday
-    expect read_file("labeled/short.csv") is none
+    expect read_file("labeled/long.csv") is none
   })
 }
 

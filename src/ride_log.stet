@@ -39,15 +39,32 @@ pub fn parse(text: Str) -> RideLog {
 
   var points = List<Point>()
   while reader.next() {
-    cells = reader.row
-    if cells.size != columns.size {
+    if reader.row.size > columns.size {
       fail csv.ParseError { line: reader.line, kind: :wrong_cell_count }
     }
 
-    points.push(Point { cells, position: position.parse(cells[latitude], cells[longitude]) })
+    points.push(read_point(reader.row, columns.size, latitude, longitude))
   }
 
   RideLog { columns, points }
+}
+
+// `latitude` and `longitude` say which of the header's `width` columns hold the coordinates.
+fn read_point(row: [Text], width: Size, latitude: Size, longitude: Size) -> Point {
+  require row.size <= width and latitude < width and longitude < width
+
+  // The row keeps its cells, and is filled out with empty ones.
+  claim result.cells.size == width and result.cells[..row.size] == row
+  claim every i in row.size..width { result.cells[i].is_empty() }
+
+  // A row with cells missing has no position even if it has both coordinates, as one may be cut.
+  claim if row.size < width { result.position is none }
+
+  if row.size < width {
+    return Point { cells: row + List.filled(width - row.size, Text("")), position: none }
+  }
+
+  Point { cells: row, position: position.parse(row[latitude], row[longitude]) }
 }
 
 fn find_column(headings: [Text], names: [Text]) -> Int {

@@ -57,11 +57,12 @@ test "other columns are copied, whatever their headings are" (headings: List<Tex
     == [header + ["place", "unresolved"], row + ["Here", ""]]
 }
 
-test "a row that was cut short is refused" {
-  expect parse("time,lat,lon\nt1,1,2\nt2,1") fails csv.ParseError { line: 3, .. }
+test "a row that was cut short is filled out, and has no position" {
+  expect parse("time,lat,lon\nt1,1,2\nt2,1").points[1]
+    == Point { cells: ["t2", "1", ""], position: none }
 }
 
-test "so is one that's too long, since its labels would be in the wrong columns" {
+test "a row that's too long is refused, since its labels would be in the wrong columns" {
   expect parse("lat,lon\n1,2\n\n51,5,0,1\n") fails csv.ParseError {
     line: 4,
     kind: :wrong_cell_count,
