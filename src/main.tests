@@ -552,3 +552,21 @@ test "over any runs, a ride's labeled log is the latest with the fewest no_answe
     }
   })
 }
+
+// ## A server that never answers
+
+const giving_up = "geotag: giving up on the server\n"
+
+test "a run gives up on a server that fails its first three lookups" {
+  with_rides(() => {
+    set_peer("nominatim", :down)
+    started = Clock.now()
+    run = label_ride([0, 1000, 2000, 3000, 4000], "")
+    tally = "0 labeled, 5 unresolved"
+    expect run.stdout == "ride.csv: {tally}\nTotal: {tally}\nRequests: 9 sent, 0 saved\n"
+    expect run.exit_code == 1 and run.stderr.lines().size == 4 and run.stderr.ends_with(giving_up)
+
+    // That's the first gap, and the waits after eight of the nine failures.
+    expect Clock.now() - started < 31s
+  })
+}
