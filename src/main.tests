@@ -570,3 +570,52 @@ test "a run gives up on a server that fails its first three lookups" {
     expect Clock.now() - started < 31s
   })
 }
+
+// What the server does about one cell, and what that costs and leaves in `unresolved`.
+table Outcome | status: Int? | attempts: Int | marker: Str {
+  named       | none         | 1             | ""
+  unknown     | none         | 1             | "no_place"
+  unreadable  | 200          | 1             | "no_answer"
+  refused     | 404          | 1             | "no_answer"
+  broken      | 503          | 3             | "no_answer"
+}
+
+type Split = Int where 0 <= it <= 7
+
+test "a run gives up exactly if its first three lookups fail, in whichever logs they are" (
+  outcomes: [Outcome; 7],
+  split: Split,
+) {
+  with_rides(() => {
+    gives_up = outcomes[..3].all(outcome => outcome.marker == "no_answer")
+    asked = if gives_up { outcomes[..3] } else { outcomes[..] }
+
+    // Each cell has two points, and is followed by a point with no position.
+    var rides = List.filled(2, Text("lat,lon\n")), markers = List<Text>()
+    for i, outcome in outcomes {
+      latitude = i * 1000 - if outcome is :unknown { 85_000_000 } else { 0 }
+      if outcome.status is some(status) { Peers.failures[expected_place(latitude, 0)] = status }
+      rides[if i < split { 0 } else { 1 }].add("{degrees_text(latitude)},0\n".repeat(2) + ",\n")
+      marker = if gives_up { "no_answer" } else { outcome.marker }
+      markers.append([marker, marker, "bad_position"])
+    }
+
+    write_file("a.csv", rides[0])
+    write_file("b.csv", rides[1])
+    run = run_command(command("a.csv b.csv"))
+    ended = Clock.now()
+    rows = ["a.csv", "b.csv"].flat_map(name => {
+      copy csv.rows(read_file("labeled/{name}") else panic("the log was saved"), ',')[1..]
+    })
+
+    expect rows.map(row => copy row[3]) == markers
+    expect run.exit_code == if markers.has("no_answer") { 1 } else { 0 }
+
+    sent = asked.sum(outcome => outcome.attempts)
+    failed = asked.count(outcome => outcome.marker == "no_answer")
+    expect run.stdout.ends_with("Requests: {sent} sent, {asked.size - failed} saved\n")
+    expect Peers.arrivals.size == sent and ended - Peers.arrivals[sent - 1] < 250ms
+    expect run.stderr.count(giving_up) == if gives_up { 1 } else { 0 }
+    expect run.stderr.lines().size == failed + if gives_up { 1 } else { 0 }
+  })
+}

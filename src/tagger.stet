@@ -35,6 +35,9 @@ pub type Tagger {
     if lru.value_of(@cache, cell) is some(known) { was_looked_up_in(cell, known, @lookups) }
   }
 
+  // If the first three lookups fail, there's never a fourth.
+  claim if starts_with_three_failures(@lookups) { @lookups.size == 3 }
+
 pub fn Tagger.new(
   take geocoder: Geocoder,
   tolerance: Tolerance,
@@ -152,6 +155,10 @@ pub spec fn Tagger.is_right_label(self, position: Position?, label: Label) -> Bo
 
 spec fn was_looked_up_in(cell: grid.Cell, label: Label, lookups: [Lookup]) -> Bool {
   any lookup in lookups { cell.contains(lookup.spot) and lookup.label == label }
+}
+
+spec fn starts_with_three_failures(lookups: [Lookup]) -> Bool {
+  lookups.size >= 3 and every i in 0..3 { lookups[i].label is :unresolved(:no_answer) }
 }
 
 // No label was looked up further from its point than the tolerance.
