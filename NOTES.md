@@ -10,7 +10,6 @@
 - **How slow can the server be?** One that always takes over 30 s labels nothing. And one that hangs
   for longer may find our abandoned requests waiting, and read them faster than its rate, which is
   an exception to rule 3. The timeout could be an option, or the run could wait without one.
-- **Should a run give up on a dead server?** It never does, and spends at least 12 s on each cell.
 - **Should runs at the same time share the rate?** They don't, so two of them send twice as fast.
 - **Should a log that can't be looked at just be skipped?** It refuses the run, with nothing done.
 - **Are rides private?** A new labeled log gets the usual permissions, even if only its owner could
@@ -38,8 +37,10 @@
   waits of 2, 4 and 6 s. Redirects aren't followed.
 - After any 4xx or 5xx, or a redirect that arrives whole, the next request also waits for the
   server's Retry-After, up to a day, even if the failed one isn't tried again.
-- A cell that failed is `no_answer` for a minute, and is then asked about again. The run never gives
-  up on the server, so that an outage only costs the cells that came up during it.
+- A cell that failed is `no_answer` for a minute, and is then asked about again.
+- Any lookup that ends in `no_answer` counts toward giving up, including a refusal such as a 404, an
+  unreadable reply and a cell's second lookup. The run says that it's giving up as soon as the third
+  has failed, even if no cell is left.
 - "Sent" counts every attempt, even one that couldn't connect. "Saved" counts the points that reused
   an answer, including `no_place`, but not those that reused a failure.
 - A place is "road, town", or whichever of the two the server gives, or else its `display_name`. The

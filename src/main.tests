@@ -571,6 +571,18 @@ test "a run gives up on a server that fails its first three lookups" {
   })
 }
 
+test "a run that has given up still keeps an earlier labeled log" {
+  with_rides(() => {
+    write_file("labeled/monday.csv", labeled_monday)
+    write_file("first.csv", "lat,lon\n1,0\n2,0\n3,0\n")
+    set_peer("nominatim", :down)
+    run = run_command(command("first.csv rides/monday.csv"))
+    expect run.exit_code == 1 and run.stderr.count(giving_up) == 1
+    expect run.stdout.contains("rides/monday.csv: kept the earlier labeled log\n")
+    expect read_file("labeled/monday.csv") == labeled_monday
+  })
+}
+
 // What the server does about one cell, and what that costs and leaves in `unresolved`.
 table Outcome | status: Int? | attempts: Int | marker: Str {
   named       | none         | 1             | ""

@@ -12,6 +12,9 @@ import ./ride_log { Point }
 // same cell, but a ride that comes back later gets another try.
 const failure_age = 1m
 
+// A server that fails this many lookups before it has answered one is probably the wrong server.
+const max_opening_failures = 3
+
 pub type CacheSize = Int where it >= 1, "must be at least 1"
 pub type CacheAge = Duration where it > 0s, "must be above 0s"
 
@@ -19,6 +22,7 @@ pub type CacheAge = Duration where it > 0s, "must be above 0s"
 data Lookup { spot: Position, label: Label }
 
 // `saved` counts the points that reused an answer of the server's, and so needed no request.
+// `opening_failures` counts the lookups that failed before the server first answered.
 // `lookups` lets a claim say where a cached label came from.
 pub type Tagger {
   pub readonly geocoder: Geocoder,
@@ -26,6 +30,8 @@ pub type Tagger {
   tolerance: Tolerance,
   cache: lru.Lru<grid.Cell, Label>,
   max_age: CacheAge,
+  has_answered: Bool = false,
+  opening_failures: Size = 0,
   lookups: ProofOnly<List<Lookup>> = proof_only([]),
 }
   claim lru.is_well_formed(@cache) and @cache.max_weight == 0
@@ -37,6 +43,14 @@ pub type Tagger {
 
   // If the first three lookups fail, there's never a fourth.
   claim if starts_with_three_failures(@lookups) { @lookups.size == 3 }
+
+  // The opening failures are followed by an answer, or by nothing.
+  claim @opening_failures <= min(@lookups.size, max_opening_failures)
+  claim every i in 0..@opening_failures { @lookups[i].label is :unresolved(:no_answer) }
+  claim @has_answered == (@opening_failures < @lookups.size)
+  claim if @has_answered {
+    @opening_failures < max_opening_failures and @lookups[@opening_failures].label.is_answer()
+  }
 
 pub fn Tagger.new(
   take geocoder: Geocoder,
@@ -92,7 +106,7 @@ fn Tagger.label(edit self, position: Position?) -> Label {
   }
 
   // A cell's label is cached, and the server isn't asked again unless that has expired or gone.
-  claim if succeeds and position is some(point) {
+  claim if succeeds and position is some(point) and not starts_with_three_failures(old @lookups) {
     lru.value_of(@cache, grid.cell_of(point, @tolerance)) == result
   }
 
@@ -115,6 +129,8 @@ fn Tagger.label(edit self, position: Position?) -> Label {
   claim @geocoder.requests == old @geocoder.requests + web.Client.send.calls.size
 
   point = position else return :unresolved(:bad_position)
+  if @opening_failures == max_opening_failures { return :unresolved(:no_answer) }
+
   cell = grid.cell_of(point, @tolerance)
   if @reuse(cell, Clock.monotonic()) is some(known) { return known }
 
@@ -122,6 +138,10 @@ fn Tagger.label(edit self, position: Position?) -> Label {
   fresh = ask(edit @geocoder, spot)
   @lookups = proof_only(@lookups + [Lookup { spot, label: fresh }])
   proof grid.center_is_in_the_cell(point, @tolerance)
+
+  if fresh.is_answer() { @has_answered = true }
+  if not @has_answered { @opening_failures += 1 }
+  if @opening_failures == max_opening_failures { Log.line("geotag: giving up on the server") }
 
   age = if fresh.is_answer() { @max_age } else { failure_age }
   _ = @cache.put(cell, fresh, weight: 0, expires: Clock.monotonic() + age)
@@ -147,9 +167,11 @@ fn ask(edit server: Geocoder, spot: Position) -> Label {
 
 // ## What the claims mean
 
-// A point gets what came of a lookup inside its own cell, unless it has no position.
+// A point gets what came of a lookup inside its own cell, unless it has no position. Once the
+// first three lookups have failed, it gets `no_answer` without one.
 pub spec fn Tagger.is_right_label(self, position: Position?, label: Label) -> Bool {
   point = position else return label is :unresolved(:bad_position)
+  if starts_with_three_failures(@lookups) { return label is :unresolved(:no_answer) }
   was_looked_up_in(grid.cell_of(point, @tolerance), label, @lookups)
 }
 
@@ -165,8 +187,10 @@ spec fn starts_with_three_failures(lookups: [Lookup]) -> Bool {
 pub proof fn labels_are_within_tolerance(tagger: Tagger, point: Position, label: Label) {
   require tagger.is_right_label(point, label)
 
-  claim any lookup in tagger.lookups {
-    lookup.label == label and grid.is_within(point, lookup.spot, tagger.tolerance)
+  claim if label is not :unresolved(:no_answer) or not starts_with_three_failures(tagger.lookups) {
+    any lookup in tagger.lookups {
+      lookup.label == label and grid.is_within(point, lookup.spot, tagger.tolerance)
+    }
   }
 
   prove every lookup in tagger.lookups {
