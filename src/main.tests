@@ -1,5 +1,6 @@
 // These tests run the real main on a simulated machine, against a fake server.
 import csv
+import file_details
 import server/scenarios {
   Behavior, CommandResult, FakeResponse, PeerRequest, Peers, check_all_or_nothing, peer_address,
   read_file, run_command, set_peer, set_peer_behavior, write_file,
@@ -629,5 +630,19 @@ test "a run gives up exactly if its first three lookups fail, in whichever logs 
     expect Peers.arrivals.size == sent and ended - Peers.arrivals[sent - 1] < 250ms
     expect run.stderr.count(giving_up) == if gives_up { 1 } else { 0 }
     expect run.stderr.lines().size == failed + if gives_up { 1 } else { 0 }
+  })
+}
+
+// ## A private ride
+
+fn mode_of(path: Path) -> Int? { file_details.metadata(path, follow: true)?.mode }
+
+test "a private ride's labeled copy is private" {
+  with_rides(() => {
+    file_details.chmod("rides/monday.csv", 0o600)
+    expect run_command(command("rides/monday.csv rides/tuesday.csv")).exit_code == 0
+    expect read_file("labeled/monday.csv") == labeled_monday
+    expect mode_of("labeled/monday.csv") == 0o600
+    expect mode_of("labeled/tuesday.csv") == 0o644
   })
 }
