@@ -5,6 +5,7 @@ import server/scenarios {
   Behavior, CommandResult, FakeResponse, PeerRequest, Peers, check_all_or_nothing, peer_address,
   read_file, run_command, set_peer, set_peer_behavior, write_file,
 }
+import sim
 import system { FakeEnv }
 import tasks
 import ./position { degrees_text }
@@ -644,5 +645,69 @@ test "a private ride's labeled copy is private" {
     expect read_file("labeled/monday.csv") == labeled_monday
     expect mode_of("labeled/monday.csv") == 0o600
     expect mode_of("labeled/tuesday.csv") == 0o644
+  })
+}
+
+test "a copy is private unless everyone may read its original, whether it's new, replaced or kept" {
+  with_rides(() => {
+    // As root, the run can read a log that its owner may not.
+    scenarios.main_host().edit_disk(disk => { disk.ignores_modes = true })
+    (owner, group, others) = (each(0, 4, 7), each(3, 4, 6), each(0, 3, 4))
+    file_details.chmod("rides/monday.csv", owner * 64 + group * 8 + others)
+    earlier_mode: Int? = each(none, 0o600, 0o640, 0o666)
+    if earlier_mode is some(mode) {
+      write_file("labeled/monday.csv", labeled_monday)
+      file_details.chmod("labeled/monday.csv", mode)
+      if each(false, true) { set_peer("nominatim", :down) }
+    }
+
+    _ = run_command(command("rides/monday.csv"))
+    is_public = min(owner, min(group, others)) >= 4
+    expect read_file("labeled/monday.csv") == labeled_monday
+    expect mode_of("labeled/monday.csv") == if is_public { earlier_mode else 0o644 } else { 0o600 }
+  })
+}
+
+test "a ride is private if it's so when it's read or when it's saved, even behind a link" {
+  with_rides(() => {
+    file_details.make_symlink("rides/monday.csv", "latest.csv")
+    (at_first, later) = each((0o600, 0o644), (0o644, 0o600))
+    file_details.chmod("rides/monday.csv", at_first)
+    run = scenarios.start_command(command("latest.csv"))
+    _ = tasks.sleep(750ms)
+    file_details.chmod("rides/monday.csv", later)
+    expect run.wait_for_exit(1m) == 0 and mode_of("labeled/latest.csv") == 0o600
+  })
+}
+
+test "a ride that's moved away during the run stays as private as it was" {
+  with_rides(() => {
+    mode = each(0o600, 0o644)
+    file_details.chmod("rides/monday.csv", mode)
+    run = scenarios.start_command(command("rides/monday.csv"))
+    _ = tasks.sleep(750ms)
+    io.rename("rides/monday.csv", "rides/moved.csv")
+    expect run.wait_for_exit(1m) == 0 and mode_of("labeled/monday.csv") == mode
+  })
+}
+
+test "at no moment of the save can anyone else open a private ride's new copy" {
+  with_rides(() => {
+    file_details.chmod("rides/monday.csv", 0o600)
+    io.make_folders("labeled")
+    if each(false, true) { write_file("labeled/monday.csv", labeled_at_the_mall) }
+    operation = each(1..=60)
+    (run, exposed) = sim.pause_at_file_operation(
+      operation,
+      1m,
+      () => run_command(command("rides/monday.csv")),
+      _ => io.list_names("labeled").filter(name => {
+        mode_of("labeled/{name}") != 0o600 and read_file("labeled/{name}") != labeled_at_the_mall
+      }),
+    )
+
+    if operation == 60 { expect exposed is none }  // So no operation was left out.
+    if exposed is some(names) { expect names.is_empty() }
+    expect run.exit_code == 0 and mode_of("labeled/monday.csv") == 0o600
   })
 }
