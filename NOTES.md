@@ -12,8 +12,9 @@
   an exception to rule 3. The timeout could be an option, or the run could wait without one.
 - **Should runs at the same time share the rate?** They don't, so two of them send twice as fast.
 - **Should a log that can't be looked at just be skipped?** It refuses the run, with nothing done.
-- **Are rides private?** A new labeled log gets the usual permissions, even if only its owner could
-  read the original.
+- **Should a kept labeled log of a private ride be made private?** It is: its bytes are saved again
+  with mode 0600, unless it has that already. Otherwise an outage would leave a copy public that an
+  older version had saved. No other kept log is touched.
 
 ## Rules that must always hold
 1. A point always falls in the same cell, and that cell contains it.
@@ -27,6 +28,8 @@
 6. My original logs are never changed, and a labeled log is never left half written.
 7. A failing server never leaves me with a labeled log of an unchanged ride that has more
    `no_answer` rows than the one I had.
+8. A private ride's labeled copy is saved private, and nobody else can read it at any moment of the
+   save.
 
 ## Other rules
 - Requests go one at a time. The gap of `--per` divided by `--rate` is counted from the end of the
@@ -59,6 +62,8 @@
   that isn't valid CSV, or has a row of the wrong length, is replaced.
 - A file whose header doesn't end in `place,unresolved` may be an original, so it's never replaced.
   One that's in the way refuses the run, or stops it at that log if it turns up later.
+- A ride is private if its mode lacks any of the three read bits, or can't be found out, either when
+  it's read or when its copy is saved. Links are followed. Folders' modes and ACLs aren't considered.
 - Output lines end in LF, and blank lines and a byte-order mark are dropped. Cells aren't escaped
   for a spreadsheet.
 - One log at a time is held in memory, at about 550 bytes a point.

@@ -1,5 +1,6 @@
 // Labels a list of log files, one after another, and reports on them.
 import csv
+import file_details
 import io
 import system
 import ./label { Label }
@@ -78,36 +79,44 @@ fn identity(path: Path) -> (Int, Int)? { io.stat(path).map(stat => (stat.device,
 // Returns true unless a log couldn't be read or the server failed for some point. It stops at the
 // first log that can't be saved, since the requests for the rest would be wasted too.
 pub fn run(jobs: [Job], edit tagger: Tagger) -> Bool {
+  claim never uses files except [files.read, save]
+
   // What's saved for a job is its own log, with the labels that were made for that log's points.
-  claim before io.save(path, contents, _) {
+  // But an earlier labeled log that's better stays as it is, byte for byte.
+  claim before save(path, contents, _) {
     last read_log(input) returned some(log)
       and jobs.any(job => identical(job, Job { input, output: path }))
       and last Tagger.label_all(_, points) returned labels
       and points == log.points
-      and contents == log.labeled_text(labels).bytes
+      and last read_replaceable(checked) returned earlier
+      and identical(checked, path)
+      and if earlier is some(file) and log.is_better_labeled_in(file, labels) {
+        contents == file
+      } else {
+        contents == log.labeled_text(labels).bytes
+      }
   }
 
   // Labeling can take hours, so what a save would replace is checked once that's over.
-  claim before io.save(path, _, _) {
+  claim before save(path, _, _) {
     after Tagger.label_all(_, _) returned _ {
       any read_replaceable(checked) returned _ { identical(checked, path) }
     }
   }
 
-  // An earlier labeled log isn't replaced if it's better than the new one.
-  claim before io.save(path, _, _) {
-    last read_log(_) returned some(log)
-      and last Tagger.label_all(_, _) returned labels
-      and last read_replaceable(checked) returned earlier
-      and identical(checked, path)
-      and not (earlier is some(file) and log.is_better_labeled_in(file, labels))
+  // A copy is saved private exactly when its own original was found to be.
+  claim before save(_, _, privately) {
+    last read_log(input) returned _
+      and last is_private(checked) returned answer
+      and identical(checked, input)
+      and privately == answer
   }
 
   // A run isn't called complete if a log wasn't saved, or if a point got no answer.
-  claim if succeeds and result { io.save.calls.size == jobs.size and io.save never failed }
+  claim if succeeds and result { save.calls.size == jobs.size and save never failed }
   claim if succeeds and result {
     every job in jobs {
-      any io.save(path, _, _) returned _ { identical(path, job.output) }
+      any save(path, _, _) returned _ { identical(path, job.output) }
     }
   }
 
@@ -123,6 +132,7 @@ pub fn run(jobs: [Job], edit tagger: Tagger) -> Bool {
 
   var total = Tally {}, is_complete = true
   for job in jobs {
+    was_private = is_private(job.input)
     log = read_log(job.input) else {
       is_complete = false
       continue
@@ -131,13 +141,17 @@ pub fn run(jobs: [Job], edit tagger: Tagger) -> Bool {
     labels = tagger.label_all(log.points)
     if labels.has(:unresolved(:no_answer)) { is_complete = false }
 
+    // The original may have been made private while it was being labeled.
+    privately = was_private or is_private(job.input)
+
     // The two are never mixed, since the earlier one's tolerance is unknown.
     if read_replaceable(job.output) is some(earlier) and log.is_better_labeled_in(earlier, labels) {
+      if privately and mode_of(job.output) != 0o600 { save(job.output, earlier, privately) }
       Console.line("{shown(job.input)}: kept the earlier labeled log")
       continue
     }
 
-    io.save(job.output, log.labeled_text(labels))
+    save(job.output, log.labeled_text(labels), privately)
 
     var tally = Tally {}
     tally.add(labels)
@@ -149,6 +163,25 @@ pub fn run(jobs: [Job], edit tagger: Tagger) -> Bool {
   Console.line("Requests: {tagger.geocoder.requests} sent, {tagger.saved} saved")
   is_complete
 }
+
+fn save(path: Path, contents: [u8], privately: Bool) {
+  claim before io.save(to, bytes, _) { not privately and identical(to, path) and bytes == contents }
+  claim before io.save_private(to, bytes) {
+    privately and identical(to, path) and bytes == contents
+  }
+
+  claim if succeeds { io.save returned _ or io.save_private returned _ }
+
+  if privately { io.save_private(path, contents) } else { io.save(path, contents) }
+}
+
+// Returns true if a file's mode keeps anyone from reading it, or can't be found out.
+fn is_private(path: Path) -> Bool {
+  found = mode_of(path) catch _ { return true }
+  found is some(mode) and (mode & 0o444) != 0o444
+}
+
+fn mode_of(path: Path) -> Int? { file_details.metadata(path, follow: true)?.mode }
 
 // Reports a log that can't be read, and returns none for it.
 fn read_log(path: Path) -> RideLog? {

@@ -15,10 +15,14 @@ import ./tagger { CacheAge, CacheSize, Tagger }
 claim never uses network except [Geocoder.send]
 
 // A file is only ever written by a whole, durable save, to an output that the plan has accepted.
-claim never uses files except [files.read, io.make_folders, io.save]
+claim never uses files except [files.read, io.make_folders, io.save, io.save_private]
 
 claim before io.save(path, _, durable) {
   durable and last batch.plan(_, _) returned jobs and jobs.any(job => identical(job.output, path))
+}
+
+claim before io.save_private(path, _) {
+  last batch.plan(_, _) returned jobs and jobs.any(job => identical(job.output, path))
 }
 
 // Labels each point of the ride logs with its road and town.
