@@ -230,6 +230,7 @@ fn any_original() -> List<u8> {
   each(
     copy monday.bytes,
     copy "lat,lon,place\n1,2,home\n".bytes,
+    copy "time,lat,lon,unresolved\n1,48.8,2.3,brake squeak\n".bytes,
     copy "place,unresolved,lat,lon\n".bytes,
     copy "lat,lon,note\n1,2,\"lat,lon,place,unresolved\n\"\n".bytes,
     copy "time;lat;lon\r1;51,5;0,1\r".bytes,

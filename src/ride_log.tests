@@ -151,6 +151,16 @@ test "a damaged log is read or refused, without a panic" (index: u8, new_byte: u
   expect log.points.all(point => point.cells.size == log.columns.size)
 }
 
+test "a file is labeled exactly if its header ends in place,unresolved" {
+  var header = List<Str>()
+  for _ in 0..each(1..=3) {
+    header.push(each("place", "unresolved", "Place", "my place", "lat", ""))
+  }
+
+  line = header.join(",")
+  expect is_labeled("{line}\n".bytes) == ",{line}".ends_with(",place,unresolved")
+}
+
 const outage: List<Label> = [:unresolved(:no_answer), :unresolved(:no_answer)]
 
 test "an earlier copy is better by its cells, however they're written" {
