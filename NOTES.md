@@ -1,17 +1,6 @@
 # Notes
 
 ## Open questions
-- **Which server?** SPEC.md names no protocol. The command speaks Nominatim's `/reverse`, the usual
-  geocoder to host yourself.
-- **Which log format?** SPEC.md names none. Logs are CSV, and GPX or FIT has to be converted first.
-- **What does the tolerance bound?** It bounds the distance from a point to the spot that the server
-  was asked about. The server names whatever is nearest to that spot, and in empty country that can
-  be further away, as it would be for the point itself.
-- **How slow can the server be?** One that always takes over 30 s labels nothing. And one that hangs
-  for longer may find our abandoned requests waiting, and read them faster than its rate, which is
-  an exception to rule 3. The timeout could be an option, or the run could wait without one.
-- **Should runs at the same time share the rate?** They don't, so two of them send twice as fast.
-- **Should a log that can't be looked at just be skipped?** It refuses the run, with nothing done.
 - **Should a kept labeled log of a private ride be made private?** It is: its bytes are saved again
   with mode 0600, unless it has that already. Otherwise an outage would leave a copy public that an
   older version had saved. No other kept log is touched.
@@ -21,6 +10,8 @@
 2. No label was looked up further from my point than the tolerance that I gave: even at its worst
    latitude, a cell's diagonal is no longer than that.
 3. The server never gets requests faster than its rate, even when some fail and are sent again.
+   The limit is a server that hangs for longer than the 30 s timeout, which may then read the
+   abandoned requests together.
 4. Every row of a saved log comes out, in the order that it went in, with a label or an unresolved
    marker, and a row with cells missing never gets a place.
 5. A cell that the server has answered isn't asked about again while the answer is cached, and the
@@ -50,7 +41,9 @@
   town is the first of village, town, city, hamlet and municipality that the address has.
 - Coordinates are read to about 15 significant digits, and rounded down to microdegrees to find the
   cell. 180° east is 180° west.
-- The tolerance is in whole meters. Times aren't read or checked, and a log needn't have them.
+- The tolerance is in whole meters, and bounds the distance to the spot that's asked about. The place
+  that the server names is the nearest to that spot, and may be further away.
+- Times aren't read or checked, and a log needn't have them.
 - Headings may be in any case, and `latitude`, `longitude` and `lng` work too.
 - A log is skipped whole, before any request for it, if it isn't UTF-8 or valid CSV, has a row with
   too many cells, lacks or repeats a coordinate column, or already has `place` or `unresolved`.
