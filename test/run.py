@@ -6,6 +6,7 @@ import http.server
 import json
 import math
 import os
+import pathlib
 import subprocess
 import threading
 import time
@@ -17,6 +18,8 @@ arrivals = []
 class Nominatim(http.server.BaseHTTPRequestHandler):
     def do_GET(self):
         arrivals.append(time.monotonic())
+        if not self.path.startswith("/reverse?"):
+            return self.send_error(404)
         query = dict(urllib.parse.parse_qsl(urllib.parse.urlsplit(self.path).query))
         body = json.dumps({"address": {"road": query["lat"], "town": query["lon"]}}).encode()
         self.send_response(200)
@@ -84,7 +87,21 @@ geotag(list(rides), tolerance=100, rate=50)
 
 # This one is as long as a week of riding, at a point each second.
 write_loop("long.csv", 51.5, -0.1, points=600_000)
+os.chmod("long.csv", 0o600)
 geotag(["long.csv"], tolerance=10, rate=1000)
+labeled = pathlib.Path("labeled/long.csv")
+assert labeled.stat().st_mode & 0o777 == 0o600
+
+# With a mistyped server, the run gives up and keeps those labels, and makes them private again.
+earlier = labeled.read_bytes()
+labeled.chmod(0o644)
+options = ["--server", os.environ["URL"] + "/typo", "--rate", "1000", "--tolerance", "10", "--out", "labeled"]
+outage = subprocess.run([os.environ["PROGRAM"], *options, "long.csv"], capture_output=True, text=True, timeout=300)
+assert outage.returncode == 1 and outage.stderr.endswith("geotag: giving up on the server\n"), outage
+assert outage.stdout == (
+    "long.csv: kept the earlier labeled log\nTotal: 0 labeled, 0 unresolved\nRequests: 3 sent, 0 saved\n"
+), outage
+assert labeled.read_bytes() == earlier and labeled.stat().st_mode & 0o777 == 0o600
 
 # A link doesn't hide that an output would replace an original, whether its own or another log's.
 os.mkdir("linked")
