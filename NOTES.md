@@ -1,9 +1,7 @@
 # Notes
 
 ## Open questions
-- **Should a kept labeled log of a private ride be made private?** It is: its bytes are saved again
-  with mode 0600, unless it has that already. Otherwise an outage would leave a copy public that an
-  older version had saved. No other kept log is touched.
+None.
 
 ## Rules that must always hold
 1. A point always falls in the same cell, and that cell contains it.
@@ -21,6 +19,11 @@
    `no_answer` rows than the one I had.
 8. A private ride's labeled copy is saved private, and nobody else can read it at any moment of the
    save.
+9. However a run is killed, it loses at most the one answer that it was getting, and the next run can
+   use the cache file.
+10. A stored answer only labels a point if the same server gave it, less than `--cache-age` ago, for
+    a spot within this run's tolerance.
+11. The cache never changes my originals, and nobody else can read the rows that a run adds.
 
 ## Other rules
 - Requests go one at a time. The gap of `--per` divided by `--rate` is counted from the end of the
@@ -57,6 +60,22 @@
   One that's in the way refuses the run, or stops it at that log if it turns up later.
 - A ride is private if its mode lacks any of the three read bits, or can't be found out, either when
   it's read or when its copy is saved. Links are followed. Folders' modes and ACLs aren't considered.
+- A kept copy of a private ride has its bytes saved again with mode 0600, unless it has that already.
 - Output lines end in LF, and blank lines and a byte-order mark are dropped. Cells aren't escaped
   for a spreadsheet.
 - One log at a time is held in memory, at about 550 bytes a point.
+- A stored answer is dropped as soon as either the date or the time that the run has taken says that
+  it's too old, so neither a laptop's sleep nor a clock that's set back lengthens its life.
+- Failed cells take up room in `--cache-cells` too. A stored answer that's pushed out, or that
+  expires during a run, is asked for again and gets a new row.
+- A cache's row can be read if it's UTF-8 and valid CSV, and has five cells: any server, a position,
+  an RFC 3339 time, and a place that's empty or isn't blank. That goes for other servers' rows too.
+  CR LF, blank lines and a byte-order mark are accepted.
+- A quote that never closes counts as a cut only in the last row's place. If it has taken in a whole
+  later row, the cache is refused instead, so that a slip in an editor can't cost those rows.
+- The cache is locked, made private, and given its header or rid of a cut row as the run starts, even
+  with `--offline`. So one that can't be written or made private refuses the run. A read-only one of
+  my own is just given mode 0600.
+- `--out` is made before the cache is opened, but no other folder is made for the cache.
+- If the cache is moved, replaced or added to during a run, the next answer can't be stored. The log
+  that was being labeled then isn't saved.
