@@ -1,0 +1,90 @@
+// Keeps a server's answers in a private file, which one run uses at a time.
+import file_details
+import io
+import system
+import ./cache_rows { Damage, Row }
+import ./label { Label }
+import ./position { Position }
+
+const private_mode = 0o600
+
+// An open cache file. Other runs are kept out until it's dropped. `added` counts this run's rows.
+pub unique type CacheFile {
+  pub readonly server: Text,
+  pub readonly added: Int = 0,
+  path: Path,
+  log: io.Appender,
+}
+
+pub data Refusal { path: Path, problem: Problem }
+
+pub type Problem = in_use | damaged(Damage)
+
+pub Refusal is Shown {
+  fn text(self) -> LogLine {
+    name = system.unquoted_line(@path.display())
+    match @problem {
+      :in_use => "{name} is being used by another run"
+      :damaged(:other_header) => "{name} isn't a cache, so move it or choose another --cache"
+      :damaged(:bad_row(line)) => "{name}: line {line} can't be read, so mend it or remove it"
+    }
+  }
+}
+
+// Opens the file for `server`'s answers, and returns it with the rows of any server that it has.
+// A file that's refused is left as it was.
+pub fn open(path: Path, server: Str) -> (CacheFile, List<Row>) {
+  // It's private from the start, since whoever opened it meanwhile could read it ever after.
+  if io.stat(path) is none { file_details.append(path, [], private_mode) }
+
+  var log = lock(path) catch io.Error { reason: :denied, .. } {
+    // It may only be read-only.
+    _ = read_contents(path, file_details.open_regular_file(path))
+    file_details.chmod(path, private_mode)
+    lock(path)
+  }
+
+  contents = read_contents(path, log.file)
+  make_private(path, log.file)
+  log.cut_to(contents.size)
+  if log.size == 0 { log.add(cache_rows.header) }
+  log.sync()
+  (CacheFile { server, path, log }, contents.rows)
+}
+
+// Adds a row for an answer that has just come, and returns once that's safely on disk.
+pub fn CacheFile.add(edit self, spot: Position, answer: Label) {
+  require answer.is_answer()
+
+  row = Row { server: @server, spot, answered: Clock.now(), answer }
+  make_private(@path, @log.file)
+  @log.add(row.line())
+  @log.sync()
+  @added += 1
+}
+
+fn lock(path: Path) -> io.Appender {
+  io.open_appender(path, wait: 0s) catch io.Error { reason: :busy, .. } {
+    fail Refusal { path, problem: :in_use }
+  }
+}
+
+fn read_contents(path: Path, file: io.File) -> cache_rows.Contents {
+  cache_rows.parse(file.read_all()) catch Damage(damage) {
+    fail Refusal { path, problem: :damaged(damage) }
+  }
+}
+
+fn make_private(path: Path, file: io.File) {
+  held = file_details.metadata_of(file)
+  if held.mode == private_mode { return }
+
+  // An appender's handle can't change a mode, and by now the name could be an original's.
+  named = io.open_to_write(path, create: false)
+  found = file_details.metadata_of(named)
+  if (found.device, found.inode) != (held.device, held.inode) { fail file.error(:changed) }
+  file_details.set_metadata(named, mode: private_mode)
+
+  // Some disks, such as FAT, ignore modes.
+  if (file_details.metadata_of(file).mode & 0o077) != 0 { fail file.error(:unsupported) }
+}
