@@ -18,12 +18,13 @@ pub unique type CacheFile {
 
 pub data Refusal { path: Path, problem: Problem }
 
-pub type Problem = in_use | damaged(Damage)
+pub type Problem = same_as(Path) | in_use | damaged(Damage)
 
 pub Refusal is Shown {
   fn text(self) -> LogLine {
     name = system.unquoted_line(@path.display())
     match @problem {
+      :same_as(other) => "{name} is the same file as {system.unquoted_line(other.display())}, so choose another --cache"
       :in_use => "{name} is being used by another run"
       :damaged(:other_header) => "{name} isn't a cache, so move it or choose another --cache"
       :damaged(:bad_row(line)) => "{name}: line {line} can't be read, so mend it or remove it"
@@ -32,15 +33,24 @@ pub Refusal is Shown {
 }
 
 // Opens the file for `server`'s answers, and returns it with the rows of any server that it has.
-// A file that's refused is left as it was.
-pub fn open(path: Path, server: Str) -> (CacheFile, List<Row>) {
+// It can't be one of `others`, even one that's missing. A file that's refused is left as it was.
+pub fn open(path: Path, server: Str, others: [Path]) -> (CacheFile, List<Row>) {
   // It's private from the start, since whoever opened it meanwhile could read it ever after.
-  if io.stat(path) is none { file_details.append(path, [], private_mode) }
+  is_new = io.stat(path) is none
+  if is_new { file_details.append(path, [], private_mode) }
+
+  // Only a file that exists shows which other names lead to it.
+  for other in others {
+    if io.is_same_file(path, other) {
+      if is_new { io.remove(file_details.resolve_link(path)) }
+      fail Refusal { path, problem: :same_as(other) }
+    }
+  }
 
   var log = lock(path) catch io.Error { reason: :denied, .. } {
     // It may only be read-only.
     _ = read_contents(path, file_details.open_regular_file(path))
-    file_details.chmod(path, private_mode)
+    file_details.chmod(file_details.resolve_link(path), private_mode)
     lock(path)
   }
 

@@ -20,7 +20,7 @@ fn added_line() -> Text {
 }
 
 fn add_one() {
-  var (file, _) = open(path, "http://nas")
+  var (file, _) = open(path, "http://nas", others: [])
   file.add(spot, :place("Mall"))
   expect file.added == 1
 }
@@ -38,7 +38,7 @@ test "a row is added after the whole rows, and privately, whatever the mode was"
 }
 
 test "a file that's made public during a run is made private before the next row" {
-  var (file, _) = open(path, "http://nas")
+  var (file, _) = open(path, "http://nas", others: [])
   for _ in 0..2 {
     file_details.chmod(path, 0o644)
     file.add(spot, :place("Mall"))
@@ -64,8 +64,48 @@ test "a file that's refused keeps its bytes and its mode" {
   expect io.read_text(path) == text and mode() == before
 }
 
+test "a cache can't be another of the run's files, by any name" {
+  io.make_folders("rides")
+  other: Path = "rides/monday.csv"
+  exists = each(false, true)
+  if exists { io.save(other, "") }
+  match each(0..4) {
+    0 => file_details.make_symlink(other, path)
+    1 => {
+      file_details.make_symlink(other, "between")
+      file_details.make_symlink("between", path)
+    }
+    2 => if exists { file_details.make_hard_link(other, path) } else { return }
+    else => {
+      if exists { io.rename(other, path) }
+      file_details.make_symlink(each("../places.cache", "/here/places.cache"), other)
+    }
+  }
+
+  expect open(path, "http://nas", ["tuesday.csv", other]) fails Refusal { problem: :same_as(_), .. }
+  expect io.stat(other)?.size == if exists { 0 } else { none }
+  expect mode() == if exists { 0o644 } else { none }
+}
+
+test "a missing output isn't taken for a cache on a disk that ignores case" {
+  Fs.ignores_case = true
+  expect open(path, "http://nas", ["Places.Cache"]) fails Refusal { problem: :same_as(_), .. }
+  expect not io.exists(path)
+}
+
+test "a cache can be behind a link, even if it's missing or read-only" {
+  if each(false, true) {
+    io.save("real.cache", header)
+    file_details.chmod("real.cache", 0o444)
+  }
+
+  file_details.make_symlink("real.cache", path)
+  add_one()
+  expect io.read_text("real.cache") == header + added_line() and mode() == 0o600
+}
+
 test "a file can't be opened again until it's dropped" {
-  first = open(path, "http://nas")
+  first = open(path, "http://nas", others: [])
   expect add_one() fails Refusal { problem: :in_use, .. }
   _ = take first
   add_one()
@@ -78,7 +118,7 @@ test "an answer that was added survives a power cut" {
 }
 
 test "an answer isn't counted as added if the file has been replaced" {
-  var (file, _) = open(path, "http://nas")
+  var (file, _) = open(path, "http://nas", others: [])
   file_details.chmod(path, each(0o600, 0o644))
   write_cache("time,lat,lon\n", 0o644)
   expect file.add(spot, :place("Mall")) fails io.Error { reason: :changed, .. }
