@@ -3,6 +3,7 @@ import csv
 import file_details
 import io
 import system
+import ./cache_file { CacheFile }
 import ./label { Label }
 import ./ride_log { RideLog }
 import ./tagger { Tagger }
@@ -77,9 +78,9 @@ fn read_replaceable(output: Path) -> List<u8>? {
 fn identity(path: Path) -> (Int, Int)? { io.stat(path).map(stat => (stat.device, stat.inode)) }
 
 // Returns true unless a log couldn't be read or the server failed for some point. It stops at the
-// first log that can't be saved, since the requests for the rest would be wasted too.
+// first log or answer that can't be saved, since the requests for the rest would be wasted too.
 pub fn run(jobs: [Job], edit tagger: Tagger) -> Bool {
-  claim never uses files except [files.read, save]
+  claim never uses files except [files.read, save, CacheFile.add]
 
   // What's saved for a job is its own log, with the labels that were made for that log's points.
   // But an earlier labeled log that's better stays as it is, byte for byte.
@@ -161,6 +162,7 @@ pub fn run(jobs: [Job], edit tagger: Tagger) -> Bool {
 
   Console.line("Total: {total}")
   Console.line("Requests: {tagger.geocoder.requests} sent, {tagger.saved} saved")
+  if tagger.file is some(file) { Console.line("Cache: 0 reused, {file.added} added") }
   is_complete
 }
 

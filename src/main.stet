@@ -1,4 +1,4 @@
-// geotag --server URL --rate N --tolerance METERS --out FOLDER LOG...
+// geotag --server URL --rate N --tolerance METERS --out FOLDER [--cache FILE] LOG...
 //
 // Writes a copy of each ride log, with every point labeled with the road or town that it's on.
 import cli
@@ -7,6 +7,7 @@ import io
 import settings
 import web
 import ./batch
+import ./cache_file { CacheFile }
 import ./geocoder { Geocoder, Pace, Period, Rate, RequestCount }
 import ./grid { Tolerance }
 import ./tagger { CacheAge, CacheSize, Tagger }
@@ -14,8 +15,16 @@ import ./tagger { CacheAge, CacheSize, Tagger }
 // Every request goes through the one function that paces and counts it.
 claim never uses network except [Geocoder.send]
 
-// A file is only ever written by a whole, durable save, to an output that the plan has accepted.
-claim never uses files except [files.read, io.make_folders, io.save, io.save_private]
+// Apart from the cache, a file is only ever written by a whole, durable save, to an output that the
+// plan has accepted.
+claim never uses files except [
+  files.read,
+  io.make_folders,
+  io.save,
+  io.save_private,
+  cache_file.open,
+  CacheFile.add,
+]
 
 claim before io.save(path, _, durable) {
   durable and last batch.plan(_, _) returned jobs and jobs.any(job => identical(job.output, path))
@@ -33,6 +42,7 @@ data Options {
   tolerance: Tolerance,                // how far from its point a label may be looked up
   rate: RequestCount,                  // how many requests the server allows in each period
   per: Period = 1s,                    // the length of that period
+  cache: cli.File?,                    // a file that keeps the answers from one run to the next
   cache_cells: CacheSize = 1_000_000,  // how many cells' answers to keep
   cache_age: CacheAge = 720h,          // how long to keep an answer
 }
@@ -40,6 +50,7 @@ data Options {
 Options is cli.Cli {
   logs as "LOG"
   out as "--out FOLDER"
+  cache as "--cache FILE"
   server as "--server URL"
   tolerance as "--tolerance METERS"
 }
@@ -56,8 +67,15 @@ fn server_site(address: cli.Setting) -> web.Site {
   web.site(url) catch e { fail cli.invalid("geotag", "--server: {e}") }
 }
 
+// Returns none if the run has no cache file.
+fn open_cache(options: Options, jobs: [batch.Job]) -> CacheFile? {
+  path = (try options.cache).path()
+  others = jobs.map(job => job.input) + jobs.map(job => job.output)
+  cache_file.open(path, options.server.text(), others).0
+}
+
 // Returns true if every log was read and every lookup was answered.
-fn run(options: Options, site: web.Site, jobs: [batch.Job]) -> Bool {
+fn run(options: Options, site: web.Site, jobs: [batch.Job], take cache: CacheFile?) -> Bool {
   // The run goes by the options that were given.
   claim before Geocoder.new(_, rate) { rate.requests == options.rate and rate.per == options.per }
   claim before geocoder.new_pace(rate) { rate.requests == options.rate and rate.per == options.per }
@@ -70,7 +88,7 @@ fn run(options: Options, site: web.Site, jobs: [batch.Job]) -> Bool {
   rate = Rate { requests: options.rate, per: options.per }
   server = Geocoder(site, rate)
   var labeler = Tagger(server, options.tolerance, options.cache_cells, options.cache_age)
-  io.make_folders(options.out.path())
+  if take cache is some(file) { labeler.use_file(file) }
 
   // The client is quiet because the tagger reports each cell that fails.
   with Http = client.new_pool(quiet: true), Pace = geocoder.new_pace(rate) {
@@ -85,7 +103,13 @@ fn main() -> u8 {
     return io.report(exit_refused, "geotag: {e}")
   }
 
-  is_complete = run(options, site, jobs) catch e {
+  // This comes first, since the cache may be inside it.
+  io.make_folders(options.out.path()) catch e {
+    return io.report(exit_not_saved, "geotag: stopped: {e}")
+  }
+
+  cache = open_cache(options, jobs) catch e { return io.report(exit_refused, "geotag: {e}") }
+  is_complete = run(options, site, jobs, cache) catch e {
     return io.report(exit_not_saved, "geotag: stopped: {e}")
   }
 

@@ -8,6 +8,7 @@ import server/scenarios {
 import sim
 import system { FakeEnv }
 import tasks
+import time
 import ./position { degrees_text }
 
 with scenarios
@@ -710,5 +711,93 @@ test "at no moment of the save can anyone else open a private ride's new copy" {
     if operation == 60 { expect exposed is none }  // So no operation was left out.
     if exposed is some(names) { expect names.is_empty() }
     expect run.exit_code == 0 and mode_of("labeled/monday.csv") == 0o600
+  })
+}
+
+// ## A cache file
+
+const cache_header = "server,lat,lon,time,place\n"
+
+fn cached(arguments: Str) -> Text { command("--cache places.cache {arguments}") }
+
+// Returns the cells of each row after the header.
+fn stored_rows(path: Str = "places.cache") -> List<List<Text>> {
+  copy csv.rows(read_file(path) else panic("there's a cache"), ',')[1..]
+}
+
+test "each answer is stored with the server as it was typed, and no failure is" {
+  with_rides(() => {
+    Peers.failures["51.508159 -0.127386"] = 404
+    server = "{peer_address("nominatim")}{each("", "/")}"
+    path = each("places.cache", "labeled/places.cache")
+    run = run_command(
+      command("--server {server} --cache {path} rides/monday.csv rides/tuesday.csv")
+    )
+    expect run.stdout.ends_with("Requests: 3 sent, 2 saved\nCache: 0 reused, 2 added\n")
+
+    times = Peers.arrivals.map(arrival => time.Timestamp.of(arrival.round_down(1s)))
+    expect read_file(path) == """
+      server,lat,lon,time,place
+      {server},51.507526,-0.127386,{times[0]},51.507526 -0.127386
+      {server},-85.000190,0.003028,{times[2]},
+
+      """
+    expect mode_of(system.any_path(path)) == 0o600
+  })
+}
+
+test "a cache that could be an original, or is damaged, or can't be used, refuses the run" {
+  with_rides(() => {
+    write_file("labeled/tuesday.csv", labeled_monday)
+    write_file("empty.csv", "")
+    write_file("damaged.cache", "{cache_header}\noops\n")
+    write_file("closed.cache", cache_header)
+    scenarios.main_host().edit_disk(disk => { disk.denied = ["closed.cache"] })
+    (path, reason) = each(
+      ("rides/../rides/monday.csv", "is the same file as rides/monday.csv"),
+      ("empty.csv", "is the same file as empty.csv"),
+      ("gone.csv", "is the same file as gone.csv"),
+      ("./labeled/monday.csv", "is the same file as labeled/monday.csv"),
+      ("labeled/gone.csv", "is the same file as labeled/gone.csv"),
+      ("rides/tuesday.csv", "isn't a cache"),
+      ("labeled/tuesday.csv", "isn't a cache"),
+      ("damaged.cache", "line 3"),
+      ("rides", "folder"),
+      ("/dev/null", "device"),
+      ("closed.cache", "denied"),
+      ("nowhere/places.cache", "no such file"),
+    )
+    before = scenarios.main_host().edit_disk(disk => copy disk.files)
+    run = run_command(command("--cache {path} rides/monday.csv empty.csv gone.csv"))
+    expect run.exit_code == 2 and run.stdout == "" and Peers.arrivals.is_empty()
+    expect run.stderr.contains(path) and run.stderr.contains(reason)
+    expect scenarios.main_host().edit_disk(disk => copy disk.files) == before
+    expect mode_of("rides/tuesday.csv") == 0o644 and mode_of("empty.csv") == 0o644
+  })
+}
+
+test "a cache that's in use refuses another run, but not once its run has been killed" {
+  with_rides(() => {
+    first = scenarios.start_command(cached("rides/monday.csv"))
+    _ = tasks.sleep(750ms)
+    expect run_command(cached("rides/tuesday.csv")) == CommandResult {
+      exit_code: 2,
+      stderr: "geotag: places.cache is being used by another run\n",
+    }
+
+    first.signal(:kill)
+    _ = first.wait_for_exit(1s)
+    expect Peers.arrivals.size == 1 and stored_rows().size == 1
+    expect run_command(cached("rides/tuesday.csv")).exit_code == 0
+  })
+}
+
+test "the run stops at an answer that can't be stored" {
+  with_rides(() => {
+    run = scenarios.start_command(cached("rides/monday.csv rides/tuesday.csv"))
+    _ = tasks.sleep(750ms)
+    scenarios.set_disk_fault(each(:full, :error))
+    expect run.wait_for_exit(1m) == 3 and run.stderr().contains("places.cache")
+    expect Peers.arrivals.size == 2 and stored_rows().size == 1
   })
 }

@@ -2,6 +2,7 @@
 import error
 import lru
 import web
+import ./cache_file { CacheFile }
 import ./geocoder { Geocoder }
 import ./grid { Tolerance }
 import ./label { Label }
@@ -24,9 +25,10 @@ data Lookup { spot: Position, label: Label }
 // `saved` counts the points that reused an answer of the server's, and so needed no request.
 // `opening_failures` counts the lookups that failed before the server first answered.
 // `lookups` lets a claim say where a cached label came from.
-pub type Tagger {
+pub unique type Tagger {
   pub readonly geocoder: Geocoder,
   pub readonly saved: Int = 0,
+  pub readonly file: CacheFile? = none,
   tolerance: Tolerance,
   cache: lru.Lru<grid.Cell, Label>,
   max_age: CacheAge,
@@ -64,7 +66,10 @@ pub fn Tagger.new(
   Tagger { geocoder, tolerance, cache: lru.Lru.new(max_entries: max_cells, max_weight: 0), max_age }
 }
 
-// Returns a label for each point, even if the server fails.
+// From now on, each answer is added to `file`.
+pub fn Tagger.use_file(edit self, take file: CacheFile) { @file = file }
+
+// Returns a label for each point, even if the server fails. Fails if an answer can't be stored.
 pub fn Tagger.label_all(edit self, points: [Point]) -> List<Label> {
   // Each label is for the point in the same place.
   claim if succeeds {
@@ -145,6 +150,7 @@ fn Tagger.label(edit self, position: Position?) -> Label {
 
   age = if fresh.is_answer() { @max_age } else { failure_age }
   _ = @cache.put(cell, fresh, weight: 0, expires: Clock.monotonic() + age)
+  if fresh.is_answer() and edit @file is some(file) { file.add(spot, fresh) }
   fresh
 }
 
