@@ -162,7 +162,10 @@ pub fn run(jobs: [Job], edit tagger: Tagger) -> Bool {
 
   Console.line("Total: {total}")
   Console.line("Requests: {tagger.geocoder.requests} sent, {tagger.saved} saved")
-  if tagger.file is some(file) { Console.line("Cache: 0 reused, {file.added} added") }
+  if tagger.file is some(file) {
+    Console.line("Cache: {tagger.reused} reused, {file.added} added")
+  }
+
   is_complete
 }
 

@@ -17,6 +17,11 @@ pub data Contents { rows: List<Row> = [], size: Size = 0 }
 
 pub type Damage = other_header | bad_row(line: Int)
 
+// Returns true if the row is `server`'s, isn't dated in the future, and is younger than `max_age`.
+pub fn Row.is_usable(self, server: Str, max_age: Duration, now: Moment) -> Bool {
+  @server == server and @answered <= now and now - @answered < max_age
+}
+
 // Returns the row as CSV, with its line end. Its time is rounded down to the second.
 pub fn Row.line(self) -> Text {
   place: Str = if @answer is :place(name) { name } else { "" }

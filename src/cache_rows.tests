@@ -112,3 +112,10 @@ test "a quote that takes in later rows isn't taken for a cut" {
   later = each(Text(camden), at_the_mall(:place("The Mall, London")).line())
   expect parse(header + unclosed + later) fails Damage.bad_row(2)
 }
+
+test "a row is usable from its own time until it's as old as the limit" {
+  row = at_the_mall(:unresolved(:no_place))
+  for (age, is_usable) in [(-1us, false), (0s, true), (1h - 1us, true), (1h, false)] {
+    expect row.is_usable("http://nas:8089", 1h, morning + age) == is_usable
+  }
+}

@@ -8,6 +8,7 @@ import settings
 import web
 import ./batch
 import ./cache_file { CacheFile }
+import ./cache_rows { Row }
 import ./geocoder { Geocoder, Pace, Period, Rate, RequestCount }
 import ./grid { Tolerance }
 import ./tagger { CacheAge, CacheSize, Tagger }
@@ -68,14 +69,19 @@ fn server_site(address: cli.Setting) -> web.Site {
 }
 
 // Returns none if the run has no cache file.
-fn open_cache(options: Options, jobs: [batch.Job]) -> CacheFile? {
+fn open_cache(options: Options, jobs: [batch.Job]) -> (CacheFile, List<Row>)? {
   path = (try options.cache).path()
   others = jobs.map(job => job.input) + jobs.map(job => job.output)
-  cache_file.open(path, options.server.text(), others).0
+  cache_file.open(path, options.server.text(), others)
 }
 
 // Returns true if every log was read and every lookup was answered.
-fn run(options: Options, site: web.Site, jobs: [batch.Job], take cache: CacheFile?) -> Bool {
+fn run(
+  options: Options,
+  site: web.Site,
+  jobs: [batch.Job],
+  take cache: (CacheFile, List<Row>)?,
+) -> Bool {
   // The run goes by the options that were given.
   claim before Geocoder.new(_, rate) { rate.requests == options.rate and rate.per == options.per }
   claim before geocoder.new_pace(rate) { rate.requests == options.rate and rate.per == options.per }
@@ -88,7 +94,7 @@ fn run(options: Options, site: web.Site, jobs: [batch.Job], take cache: CacheFil
   rate = Rate { requests: options.rate, per: options.per }
   server = Geocoder(site, rate)
   var labeler = Tagger(server, options.tolerance, options.cache_cells, options.cache_age)
-  if take cache is some(file) { labeler.use_file(file) }
+  if take cache is some((file, rows)) { labeler.use_file(file, rows) }
 
   // The client is quiet because the tagger reports each cell that fails.
   with Http = client.new_pool(quiet: true), Pace = geocoder.new_pace(rate) {

@@ -801,3 +801,123 @@ test "the run stops at an answer that can't be stored" {
     expect Peers.arrivals.size == 2 and stored_rows().size == 1
   })
 }
+
+// ## Reusing stored answers
+
+// Returns a row of the fake server's, for a spot on the prime meridian.
+fn stored_row(latitude: Int, answered: Moment, place: Str) -> Text {
+  "{peer_address("nominatim")},{degrees_text(latitude)},0,{answered},{place}\n"
+}
+
+// Returns each point's place, or else its marker.
+fn labels_in(path: Str = "labeled/ride.csv") -> List<Text> {
+  rows = csv.rows(read_file(path) else panic("the log was saved"), ',')
+  rows[1..].map(row => row.last_items(2).join(""))
+}
+
+test "tomorrow's run asks only about new cells, and only adds rows" {
+  with_rides(() => {
+    expect run_command(cached("rides/monday.csv")).exit_code == 0
+    before = read_file("places.cache") else panic("there's a cache")
+    _ = tasks.sleep(24h)
+    run = run_command(cached("rides/monday.csv rides/tuesday.csv"))
+    expect run.stdout.ends_with("Requests: 1 sent, 4 saved\nCache: 4 reused, 1 added\n")
+    expect read_file("labeled/monday.csv") == labeled_monday
+    expect read_file("places.cache")?.starts_with(before) == true and stored_rows().size == 3
+  })
+}
+
+// The ticket's cases are for a server that's down, and for rows that are months old.
+fn run_at_the_mall(rows: Str, options: Str = "", last_row: Str = "") -> CommandResult {
+  set_peer("nominatim", :down, optional: true)
+  write_file(
+    "monday.csv",
+    "time,lat,lon\n1,51.5,-0.1\n2,51.500020,-0.100050\n3,51.51,-0.1\n{last_row}",
+  )
+  write_file("places.cache", cache_header + rows.replace("SERVER", peer_address("nominatim")))
+  run_command(cached("--cache-age 438000h {options} monday.csv"))
+}
+
+fn monday_report(tally: Str, requests: Str, reused: Int) -> Text {
+  "monday.csv: {tally}\nTotal: {tally}\nRequests: {requests}\nCache: {reused} reused, 0 added\n"
+}
+
+const mall_rows = """
+  SERVER,51.499930,-0.100197,2026-06-01T08:00:00Z,"The Mall, London"
+  SERVER,51.510058,-0.100197,2026-06-01T08:00:00Z,
+
+  """
+
+test "stored answers label a ride without the server" {
+  with_rides(() => {
+    expect run_at_the_mall(mall_rows, last_row: "4,,\n")
+      == CommandResult { stdout: monday_report("2 labeled, 2 unresolved", "0 sent, 3 saved", 3) }
+
+    expect labels_in("labeled/monday.csv")
+      == ["The Mall, London", "The Mall, London", "no_place", "bad_position"]
+  })
+}
+
+test "a row isn't used if it's another server's, too old or in the future" {
+  with_rides(() => {
+    run = run_at_the_mall("""
+      SERVER/,51.499930,-0.100197,2026-06-01T08:00:00Z,Another server
+      SERVER,51.499930,-0.100197,1971-01-01T00:00:00Z,Too old
+      SERVER,51.499930,-0.100197,2200-01-01T00:00:00Z,In the future
+      SERVER,51.510058,-0.100197,2026-06-01T08:00:00Z,Camden
+
+      """)
+    expect run.stdout == monday_report("1 labeled, 2 unresolved", "3 sent, 1 saved", 1)
+    expect run.exit_code == 1 and run.stderr.contains("no answer") and stored_rows().size == 4
+  })
+}
+
+test "a cell's newest row wins, and the later one on a tie" {
+  with_rides(() => {
+    run = run_at_the_mall("""
+      SERVER,51.500200,-0.099800,2026-06-02T08:00:00Z,"The Mall, London"
+      SERVER,51.499930,-0.100197,2026-06-01T08:00:00Z,
+      SERVER,51.510058,-0.100197,2026-06-01T08:00:00Z,Camden
+      SERVER,51.510058,-0.100197,2026-06-01T08:00:00Z,
+
+      """)
+    expect run
+      == CommandResult { stdout: monday_report("2 labeled, 1 unresolved", "0 sent, 3 saved", 3) }
+  })
+}
+
+test "a stored answer expires during a run, though it has just been reused" {
+  with_rides(() => {
+    // At one request an hour, the ride comes back to its first cell after one hour and after two.
+    write_file("places.cache", cache_header + stored_row(0, Clock.now() - 10h, "Old"))
+    options = "--cache places.cache --rate 1 --per 1h --cache-age 690m"
+    run = label_ride([0, 1000, 0, 2000, 0, 0], options)
+    expect run.stdout.ends_with("Requests: 3 sent, 3 saved\nCache: 2 reused, 3 added\n")
+    expect labels_in()[2] == "Old" and labels_in()[4] == expected_place(0, 0)
+  })
+}
+
+test "a stored answer expires on time, whichever way the date jumps during the run" {
+  with_rides(() => {
+    write_file("places.cache", cache_header + stored_row(0, Clock.now(), "Old"))
+    write_file("ride.csv", "lat,lon\n0,0\n1,0\n0,0\n")
+    (jump, age) = each((2h, "2h"), (-2h, "59m"))
+    run = scenarios.start_command(cached("--rate 1 --per 1h --cache-age {age} ride.csv"))
+    _ = tasks.sleep(1m)
+    scenarios.move_clock(jump)
+    expect run.wait_for_exit(3h) == 0
+    expect labels_in()[0] == "Old" and labels_in()[2] == expected_place(0, 0)
+  })
+}
+
+test "stored answers don't stop a run from giving up, and are still used once it has" {
+  with_rides(() => {
+    now = Clock.now()
+    write_file("places.cache", cache_header + stored_row(0, now, "A") + stored_row(9000, now, "B"))
+    set_peer("nominatim", :down)
+    run = label_ride([0, 1000, 2000, 3000, 4000, 9000, 0], "--cache places.cache")
+    expect run.stdout.ends_with("Requests: 9 sent, 3 saved\nCache: 3 reused, 0 added\n")
+    expect run.exit_code == 1 and run.stderr.ends_with(giving_up)
+    expect labels_in() == ["A", "no_answer", "no_answer", "no_answer", "no_answer", "B", "A"]
+  })
+}

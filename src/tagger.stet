@@ -3,6 +3,7 @@ import error
 import lru
 import web
 import ./cache_file { CacheFile }
+import ./cache_rows { Row }
 import ./geocoder { Geocoder }
 import ./grid { Tolerance }
 import ./label { Label }
@@ -22,15 +23,20 @@ pub type CacheAge = Duration where it > 0s, "must be above 0s"
 // A spot that the server was asked about. `label` is its answer, or `no_answer` if it gave none.
 data Lookup { spot: Position, label: Label }
 
+// `stored_at` is when an earlier run got this label, or none if this run did.
+data Cached { label: Label, stored_at: Moment? = none }
+
 // `saved` counts the points that reused an answer of the server's, and so needed no request.
+// `reused` counts those of them whose answer came from an earlier run.
 // `opening_failures` counts the lookups that failed before the server first answered.
 // `lookups` lets a claim say where a cached label came from.
 pub unique type Tagger {
   pub readonly geocoder: Geocoder,
   pub readonly saved: Int = 0,
+  pub readonly reused: Int = 0,
   pub readonly file: CacheFile? = none,
   tolerance: Tolerance,
-  cache: lru.Lru<grid.Cell, Label>,
+  cache: lru.Lru<grid.Cell, Cached>,
   max_age: CacheAge,
   has_answered: Bool = false,
   opening_failures: Size = 0,
@@ -40,7 +46,7 @@ pub unique type Tagger {
 
   // Whatever is cached for a cell came from a lookup inside that cell.
   claim every cell: grid.Cell {
-    if lru.value_of(@cache, cell) is some(known) { was_looked_up_in(cell, known, @lookups) }
+    if lru.value_of(@cache, cell) is some(known) { was_looked_up_in(cell, known.label, @lookups) }
   }
 
   // If the first three lookups fail, there's never a fourth.
@@ -66,8 +72,19 @@ pub fn Tagger.new(
   Tagger { geocoder, tolerance, cache: lru.Lru.new(max_entries: max_cells, max_weight: 0), max_age }
 }
 
-// From now on, each answer is added to `file`.
-pub fn Tagger.use_file(edit self, take file: CacheFile) { @file = file }
+// Caches the usable ones of the file's `rows`, and from now on adds each answer to it.
+pub fn Tagger.use_file(edit self, take file: CacheFile, take rows: List<Row>) {
+  (started, now) = (Clock.monotonic(), Clock.now())
+  rows.sort_by(row => row.answered)
+  for row in rows {
+    if not row.is_usable(file.server, @max_age, now) { continue }
+    known = Cached { label: row.answer, stored_at: row.answered }
+    expires = started + (@max_age - (now - row.answered))
+    _ = @cache.put(grid.cell_of(row.spot, @tolerance), known, weight: 0, expires)
+  }
+
+  @file = file
+}
 
 // Returns a label for each point, even if the server fails. Fails if an answer can't be stored.
 pub fn Tagger.label_all(edit self, points: [Point]) -> List<Label> {
@@ -112,7 +129,7 @@ fn Tagger.label(edit self, position: Position?) -> Label {
 
   // A cell's label is cached, and the server isn't asked again unless that has expired or gone.
   claim if succeeds and position is some(point) and not starts_with_three_failures(old @lookups) {
-    lru.value_of(@cache, grid.cell_of(point, @tolerance)) == result
+    lru.value_of(@cache, grid.cell_of(point, @tolerance))?.label == result
   }
 
   claim before Geocoder.look_up(_, _) {
@@ -134,10 +151,9 @@ fn Tagger.label(edit self, position: Position?) -> Label {
   claim @geocoder.requests == old @geocoder.requests + web.Client.send.calls.size
 
   point = position else return :unresolved(:bad_position)
-  if @opening_failures == max_opening_failures { return :unresolved(:no_answer) }
-
   cell = grid.cell_of(point, @tolerance)
   if @reuse(cell, Clock.monotonic()) is some(known) { return known }
+  if @opening_failures == max_opening_failures { return :unresolved(:no_answer) }
 
   spot = cell.center()
   fresh = ask(edit @geocoder, spot)
@@ -149,18 +165,24 @@ fn Tagger.label(edit self, position: Position?) -> Label {
   if @opening_failures == max_opening_failures { Log.line("geotag: giving up on the server") }
 
   age = if fresh.is_answer() { @max_age } else { failure_age }
-  _ = @cache.put(cell, fresh, weight: 0, expires: Clock.monotonic() + age)
+  _ = @cache.put(cell, Cached { label: fresh }, weight: 0, expires: Clock.monotonic() + age)
   if fresh.is_answer() and edit @file is some(file) { file.add(spot, fresh) }
   fresh
 }
 
 // Returns the cell's label if it's cached and hasn't expired, and counts the request that saves.
 fn Tagger.reuse(edit self, cell: grid.Cell, now: MonotonicTime) -> Label? {
-  claim result == lru.live_value_of(old @cache, cell, now)
+  claim result == lru.live_value_of(old @cache, cell, now)?.label
 
   known = try @cache.get(cell, now)
-  if known.is_answer() { @saved += 1 }
-  known
+  if known.stored_at is some(answered) {
+    // The cache's own clock stands still while a laptop sleeps.
+    if Clock.now() - answered >= @max_age { return none }
+    @reused += 1
+  }
+
+  if known.label.is_answer() { @saved += 1 }
+  known.label
 }
 
 fn ask(edit server: Geocoder, spot: Position) -> Label {
