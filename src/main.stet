@@ -1,4 +1,4 @@
-// geotag --server URL --rate N --tolerance METERS --out FOLDER [--cache FILE] LOG...
+// geotag --server URL --rate N --tolerance METERS --out FOLDER [--cache FILE [--offline]] LOG...
 //
 // Writes a copy of each ride log, with every point labeled with the road or town that it's on.
 import cli
@@ -46,7 +46,8 @@ data Options {
   cache: cli.File?,                    // a file that keeps the answers from one run to the next
   cache_cells: CacheSize = 1_000_000,  // how many cells' answers to keep
   cache_age: CacheAge = 720h,          // how long to keep an answer
-}
+  offline: Bool,                       // send nothing, and use only the answers in --cache
+} where not offline or cache is not none, "--offline needs --cache"
 
 Options is cli.Cli {
   logs as "LOG"
@@ -93,7 +94,8 @@ fn run(
 
   rate = Rate { requests: options.rate, per: options.per }
   server = Geocoder(site, rate)
-  var labeler = Tagger(server, options.tolerance, options.cache_cells, options.cache_age)
+  var labeler =
+    Tagger(server, options.tolerance, options.cache_cells, options.cache_age, options.offline)
   if take cache is some((file, rows)) { labeler.use_file(file, rows) }
 
   // The client is quiet because the tagger reports each cell that fails.

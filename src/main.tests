@@ -196,6 +196,7 @@ test "a wrong command line is refused" {
       ("a.csv --per 0s", "--per"),
       ("a.csv --cache-cells 0", "--cache-cells"),
       ("a.csv --cache-age 0s", "--cache-age"),
+      ("a.csv --offline", "--offline needs --cache"),
       ("a.csv --server geocoder", "--server"),
       ("..", ".."),
     )
@@ -919,5 +920,90 @@ test "stored answers don't stop a run from giving up, and are still used once it
     expect run.stdout.ends_with("Requests: 9 sent, 3 saved\nCache: 3 reused, 0 added\n")
     expect run.exit_code == 1 and run.stderr.ends_with(giving_up)
     expect labels_in() == ["A", "no_answer", "no_answer", "no_answer", "no_answer", "B", "A"]
+  })
+}
+
+// ## Away from home
+
+test "an offline run sends nothing, says nothing and doesn't wait" {
+  with_rides(() => {
+    write_file("places.cache", cache_header + stored_row(5000, Clock.now(), "A"))
+    started = Clock.now()
+    tally = "1 labeled, 5 unresolved"
+    options = "--cache places.cache --offline --cache-cells 1 --rate 1 --per 1h"
+    expect label_ride([0, 1000, 2000, 3000, 4000, 5000], options) == CommandResult {
+      exit_code: 1,
+      stdout: "ride.csv: {tally}\nTotal: {tally}\nRequests: 0 sent, 1 saved\nCache: 1 reused, 0 added\n",
+    }
+
+    expect Peers.arrivals.is_empty() and Clock.now() - started < 1s
+  })
+}
+
+test "an offline run keeps a better labeled log" {
+  with_rides(() => {
+    expect run_at_the_mall(mall_rows, last_row: "4,,\n").exit_code == 0
+    expect run_at_the_mall(mall_rows, "--offline --tolerance 10", last_row: "4,,\n")
+      == CommandResult {
+        exit_code: 1,
+        stdout: """
+          monday.csv: kept the earlier labeled log
+          Total: 0 labeled, 0 unresolved
+          Requests: 0 sent, 0 saved
+          Cache: 0 reused, 0 added
+
+          """,
+      }
+  })
+}
+
+test "--cache-cells keeps the newest cells, and a cut row is never used" {
+  with_rides(() => {
+    mall = "SERVER,51.499930,-0.100197,2026-06-02T08:00:00Z,\"The Mall, London\"\n"
+    camden = "SERVER,51.510058,-0.100197,2026-06-01T08:00:00Z,Camd"
+    (rows, options) = each(("{mall}{camden}en\n", "--cache-cells 1"), (mall + camden, ""))
+    expect run_at_the_mall(rows, "--offline {options}") == CommandResult {
+      exit_code: 1,
+      stdout: monday_report("2 labeled, 1 unresolved", "0 sent, 2 saved", 2),
+    }
+  })
+}
+
+// A row that's `hours_old` and a half, of a cache whose limit is three hours.
+data Stored { is_ours: Bool, latitude: Nearby, hours_old: HoursOld }
+type HoursOld = Int where -1 <= it <= 3
+type FewCells = Int where 1 <= it <= 5
+
+test "a point gets the newest usable row in its cell, if that's among the newest cells" (
+  stored: [Stored; 10],
+  max_cells: FewCells,
+  latitudes: [Nearby; 8],
+) {
+  with_rides(() => {
+    now = Clock.now()
+    var file = Text(cache_header)
+    for i, row in stored {
+      line = stored_row(row.latitude, now - 1h * row.hours_old - 30m, "row {i}")
+      file.add(if row.is_ours { line } else { "x{line}" })
+    }
+
+    var newest = Map<Int, Text>()
+    for hours_old in 0..3 {
+      for i, row in reverse stored {
+        cell = row.latitude.floor_div(633)
+        if row.is_ours and row.hours_old == hours_old and newest.size < max_cells {
+          _ = newest.get_or_insert(cell, "row {i}")
+        }
+      }
+    }
+
+    write_file("places.cache", file)
+    options = "--cache places.cache --offline --cache-age 3h --cache-cells {max_cells}"
+    run = label_ride(latitudes.map(latitude => Int(latitude)), options)
+    expected = latitudes.map(latitude => Text(newest.get(latitude.floor_div(633)) else "no_answer"))
+    reused = expected.count(label => label != "no_answer")
+    expect labels_in() == expected and read_file("places.cache") == file
+    expect run.stdout.ends_with("0 sent, {reused} saved\nCache: {reused} reused, 0 added\n")
+    expect run.exit_code == if reused == latitudes.size { 0 } else { 1 }
   })
 }

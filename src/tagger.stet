@@ -38,6 +38,7 @@ pub unique type Tagger {
   tolerance: Tolerance,
   cache: lru.Lru<grid.Cell, Cached>,
   max_age: CacheAge,
+  is_offline: Bool,
   has_answered: Bool = false,
   opening_failures: Size = 0,
   lookups: ProofOnly<List<Lookup>> = proof_only([]),
@@ -65,11 +66,13 @@ pub fn Tagger.new(
   tolerance: Tolerance,
   max_cells: CacheSize,
   max_age: CacheAge,
+  is_offline: Bool = false,
 ) -> Tagger {
   claim result.tolerance == tolerance and result.lookups.is_empty() and result.saved == 0
   claim result.cache.max_entries == max_cells and result.max_age == max_age
 
-  Tagger { geocoder, tolerance, cache: lru.Lru.new(max_entries: max_cells, max_weight: 0), max_age }
+  cache: lru.Lru<grid.Cell, Cached> = lru.Lru.new(max_entries: max_cells, max_weight: 0)
+  Tagger { geocoder, tolerance, cache, max_age, is_offline }
 }
 
 // Caches the usable ones of the file's `rows`, and from now on adds each answer to it.
@@ -153,7 +156,7 @@ fn Tagger.label(edit self, position: Position?) -> Label {
   point = position else return :unresolved(:bad_position)
   cell = grid.cell_of(point, @tolerance)
   if @reuse(cell, Clock.monotonic()) is some(known) { return known }
-  if @opening_failures == max_opening_failures { return :unresolved(:no_answer) }
+  if @is_offline or @opening_failures == max_opening_failures { return :unresolved(:no_answer) }
 
   spot = cell.center()
   fresh = ask(edit @geocoder, spot)
