@@ -73,6 +73,7 @@ None.
   CR LF, blank lines and a byte-order mark are accepted.
 - A quote that never closes counts as a cut only in the last row's place. If it has taken in a whole
   later row, the cache is refused instead, so that a slip in an editor can't cost those rows.
+- A cache that's only zeros, and no longer than its header, counts as empty, as a power cut leaves it.
 - The cache is locked, made private, and given its header or rid of a cut row as the run starts, even
   with `--offline`. So one that can't be written or made private refuses the run. A read-only one of
   my own is just given mode 0600.

@@ -59,6 +59,7 @@ pub fn open(path: Path, server: Str, others: [Path]) -> (CacheFile, List<Row>) {
   log.cut_to(contents.size)
   if log.size == 0 { log.add(cache_rows.header) }
   log.sync()
+  io.sync_parent(file_details.resolve_link(path))  // The appender only syncs a link's own folder.
   (CacheFile { server, path, log }, contents.rows)
 }
 
@@ -68,7 +69,11 @@ pub fn CacheFile.add(edit self, spot: Position, answer: Label) {
 
   row = Row { server: @server, spot, answered: Clock.now(), answer }
   make_private(@path, @log.file)
-  @log.add(row.line())
+
+  // A power cut can keep the end of a write and lose its start, so the line end has to come later.
+  @log.add(row.line().trim_suffix("\n"))
+  @log.sync()
+  @log.add("\n")
   @log.sync()
   @added += 1
 }

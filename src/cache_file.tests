@@ -111,7 +111,13 @@ test "a file can't be opened again until it's dropped" {
   add_one()
 }
 
-test "an answer that was added survives a power cut" {
+test "an answer that was added survives a power cut, even behind a link" {
+  if each(false, true) {
+    io.make_folders("elsewhere")
+    file_details.make_symlink("elsewhere/real.cache", path)
+    io.sync_parent(path)
+  }
+
   add_one()
   Disk.restart(each(0..10))
   expect io.read_text(path) == header + added_line() and mode() == 0o600
@@ -123,4 +129,17 @@ test "an answer isn't counted as added if the file has been replaced" {
   write_cache("time,lat,lon\n", 0o644)
   expect file.add(spot, :place("Mall")) fails io.Error { reason: :changed, .. }
   expect file.added == 0 and io.read_text(path) == "time,lat,lon\n" and mode() == 0o644
+}
+
+test "a power cut at any point leaves a file that can be used, even if a row spans two blocks" {
+  padding = "{earlier.trim()}{"n".repeat(each(3975, 4005))}\n"
+  is_new = each(false, true)
+  if not is_new { write_cache(header + padding, 0o600) }
+  Disk.power_loss_after = each(0..12)
+  add_one() catch _ {}
+  Disk.restart(each(0..40))
+
+  (_, rows) = open(path, "http://nas", others: [])
+  added = rows[if is_new { 0 } else { 1 }..]
+  expect added.size <= 1 and added.all(row => row.line() == added_line())
 }

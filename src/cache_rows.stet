@@ -83,6 +83,8 @@ fn read_row(cells: [Text]) -> Row? {
 }
 
 fn is_cut_header(file: [u8]) -> Bool {
+  // A power cut can leave zeros in place of the header.
+  if file.size <= header.size and file.all(byte => byte == 0) { return true }
   "{header.trim()}\r".bytes.starts_with(file) or "\u{feff}{header.trim()}\r".bytes.starts_with(file)
 }
 

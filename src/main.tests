@@ -1007,3 +1007,68 @@ test "a point gets the newest usable row in its cell, if that's among the newest
     expect run.exit_code == if reused == latitudes.size { 0 } else { 1 }
   })
 }
+
+// ## A cache, when things go wrong
+
+// Checks that another run can use the cache, and only asks about what has no row there.
+fn expect_monday_is_finished() {
+  expect run_command(cached("rides/monday.csv")).exit_code == 0
+  expect read_file("labeled/monday.csv") == labeled_monday
+  expect read_file("rides/monday.csv") == monday and mode_of("places.cache") == 0o600
+}
+
+test "a run that's killed at any point loses one answer at most, and never shows one" {
+  with_rides(() => {
+    is_new = each(false, true)
+    if not is_new { write_file("places.cache", "{cache_header}http://cut,1,") }
+    operation = each(1..=110)
+    (_, was_killed) = sim.pause_at_file_operation(
+      operation,
+      1m,
+      () => scenarios.start_command(cached("rides/monday.csv")).wait_for_exit(1m),
+      caller => sim.kill(caller),
+    )
+
+    if operation == 110 { expect was_killed is none }  // So no operation was left out.
+    if read_file("places.cache") is some(text) and (is_new or text.contains("51.5")) {
+      expect mode_of("places.cache") == 0o600
+    }
+
+    expect_monday_is_finished()
+    expect Peers.arrivals.size <= 3 and stored_rows().size == 2
+  })
+}
+
+test "a power cut loses no answer once the next request has gone out" {
+  with_rides(() => {
+    _ = scenarios.start_command(cached("rides/monday.csv"))
+    while Peers.arrivals.size < 2 { _ = tasks.sleep(1ms) }
+    scenarios.power_loss()
+    expect stored_rows()[0][4] == "51.507526 -0.127386"
+    expect_monday_is_finished()
+  })
+}
+
+test "whatever fails, the next run can use the cache, and gets the right labels from it" {
+  with_rides(() => {
+    if each(false, true) { write_file("places.cache", "{cache_header}http://cut,1,") }
+    run = simulate(() => run_command(cached("rides/monday.csv")))
+    if run.exit_code == 0 { expect stored_rows().size == 2 }
+    expect_monday_is_finished()
+  })
+}
+
+test "of runs that start together, each has the cache to itself or is refused" {
+  with_rides(() => {
+    runs = simulate(only: [], () => tasks.map_index(3, i => {
+      run_command(command("--cache places.cache rides/monday.csv", out: "labeled{i}"))
+    }))
+
+    expect runs.any(run => run.exit_code == 0)
+    for run in runs {
+      expect run.exit_code == 0 or (run.exit_code == 2 and run.stderr.contains("another run"))
+    }
+
+    expect Peers.arrivals.size == 2 and stored_rows().size == 2
+  })
+}
