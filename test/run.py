@@ -126,3 +126,56 @@ for out, logs, reason in [
     refused = subprocess.run([os.environ["PROGRAM"], *options, *logs], capture_output=True, text=True)
     assert refused.returncode == 2 and reason in refused.stderr, (out, logs, refused)
 check_labels("gulf.csv", tolerance=100)
+
+
+# ## A cache file
+def cached(cache, *arguments):
+    options = ["--server", os.environ["URL"], "--rate", "20", "--tolerance", "100", "--cache", cache]
+    return [os.environ["PROGRAM"], *options, *arguments]
+
+
+def run_cached(cache, *arguments):
+    return subprocess.run(cached(cache, *arguments), capture_output=True, text=True, timeout=120)
+
+
+# A run keeps others out until it's killed, and the next only asks about what's left.
+cells = len(set(check_labels("gulf.csv", tolerance=100)))
+arrivals.clear()
+killed = subprocess.Popen(cached("labeled/places.cache", "--out", "labeled", "--rate", "2", "gulf.csv"))
+while len(arrivals) < 3 and killed.poll() is None:
+    time.sleep(0.01)
+second = run_cached("labeled/places.cache", "--out", "labeled", "gulf.csv")
+killed.kill()
+killed.wait()
+assert second.returncode == 2 and "places.cache is being used by another run" in second.stderr, second
+assert run_cached("labeled/places.cache", "--out", "labeled", "gulf.csv").returncode == 0
+check_labels("gulf.csv", tolerance=100)
+places = pathlib.Path("labeled/places.cache")
+assert cells <= len(arrivals) <= cells + 1 and len(places.read_text().splitlines()) == cells + 1
+assert places.stat().st_mode & 0o777 == 0o600
+
+# This cache has the default million cells, with that ride's as the newest, and is behind a link.
+with open("large.cache", "w") as large:
+    large.write(places.read_text())
+    answered = time.strftime("%Y-%m-%dT%H:%M:%SZ", time.gmtime(time.time() - 86400))
+    for i in range(1_000_000):
+        large.write(f'{os.environ["URL"]},{10 + i // 1000 / 100:.6f},{i % 1000 / 100:.6f},{answered},"Road {i}, Town"\n')
+os.chmod("large.cache", 0o444)
+os.symlink("large.cache", "linked.cache")
+away = run_cached("linked.cache", "--out", "labeled", "--offline", "gulf.csv")
+assert away.returncode == 0 and away.stdout.endswith("0 sent, 400 saved\nCache: 400 reused, 0 added\n"), away
+assert os.stat("large.cache").st_mode & 0o777 == 0o600
+check_labels("gulf.csv", tolerance=100)
+
+# No link hides that a cache is a log, or an output that doesn't exist yet, and a pipe isn't waited for.
+os.mkfifo("pipe")
+os.link("gulf.csv", "hard.cache")
+os.symlink("gulf.csv", "to_log.cache")
+os.symlink("new/gulf.csv", "to_output.cache")
+os.symlink("new", "to_new")
+for cache in ["pipe", "hard.cache", "to_log.cache", "to_output.cache", "to_new/gulf.csv", "new/../new/gulf.csv"]:
+    refused = run_cached(cache, "--out", "new", "gulf.csv")
+    assert refused.returncode == 2 and cache in refused.stderr, (cache, refused)
+    assert cache == "pipe" or "is the same file as" in refused.stderr, (cache, refused)
+    assert os.listdir("new") == [], cache
+check_labels("gulf.csv", tolerance=100)
