@@ -3,6 +3,7 @@ import csv
 import file_details
 import io
 import system
+import web
 import ./cache_file { CacheFile }
 import ./label { Label }
 import ./ride_log { RideLog }
@@ -124,6 +125,9 @@ pub fn run(jobs: [Job], edit tagger: Tagger) -> Bool {
   claim if succeeds and result {
     every Tagger.label_all(_, _) returned labels { not labels.has(:unresolved(:no_answer)) }
   }
+
+  // An offline run sends nothing.
+  claim if old tagger.is_offline { web.Client.send never called }
 
   // Nothing else makes it incomplete.
   claim if succeeds and not result {

@@ -22,9 +22,9 @@ pub type Problem = same_as(Path) | in_use | damaged(Damage)
 
 pub Refusal is Shown {
   fn text(self) -> LogLine {
-    name = system.unquoted_line(@path.display())
+    name = shown(@path)
     match @problem {
-      :same_as(other) => "{name} is the same file as {system.unquoted_line(other.display())}, so choose another --cache"
+      :same_as(other) => "{name} is the same file as {shown(other)}, so choose another --cache"
       :in_use => "{name} is being used by another run"
       :damaged(:other_header) => "{name} isn't a cache, so move it or choose another --cache"
       :damaged(:bad_row(line)) => "{name}: line {line} can't be read, so mend it or remove it"
@@ -32,9 +32,29 @@ pub Refusal is Shown {
   }
 }
 
+fn shown(path: Path) -> LogLine { system.unquoted_line(path.display()) }
+
 // Opens the file for `server`'s answers, and returns it with the rows of any server that it has.
 // It can't be one of `others`, even one that's missing. A file that's refused is left as it was.
 pub fn open(path: Path, server: Str, others: [Path]) -> (CacheFile, List<Row>) {
+  claim if succeeds { result.0.server == server and result.0.added == 0 }
+  claim if succeeds {
+    last cache_rows.parse returned contents and result.1 == contents.rows
+  }
+
+  // A file's bytes and mode are only changed once it's known to be a cache, and none of `others`.
+  claim before io.Appender.cut_to(_, _) { is_known_cache(path, others) }
+  claim before io.Appender.add(_, _) { is_known_cache(path, others) }
+  claim before make_private(_, _) { is_known_cache(path, others) }
+  claim before file_details.chmod(_, _) { is_known_cache(path, others) }
+
+  // Only what follows the whole rows is cut off, and only a file that was missing is removed.
+  claim before io.Appender.cut_to(_, size) {
+    last cache_rows.parse returned contents and size == contents.size
+  }
+
+  claim before io.remove(_, _) { io.stat(path) returned none }
+
   // It's private from the start, since whoever opened it meanwhile could read it ever after.
   is_new = io.stat(path) is none
   if is_new { file_details.append(path, [], private_mode) }
@@ -67,13 +87,26 @@ pub fn open(path: Path, server: Str, others: [Path]) -> (CacheFile, List<Row>) {
 pub fn CacheFile.add(edit self, spot: Position, answer: Label) {
   require answer.is_answer()
 
-  row = Row { server: @server, spot, answered: Clock.now(), answer }
+  // The file gains one row, with this server's answer and the time, and is then synced.
+  claim if succeeds {
+    last Row.line(row) returned line
+      and last Clock.now returned now
+      and row == Row { server: @server, spot, answered: now, answer }
+      and @log.added == old @log.added + line.bytes
+      and @log.synced_size == @log.size
+  }
+
+  claim @added == old @added + if succeeds { 1 } else { 0 }
+  claim @server == old @server
+  claim before io.Appender.add(_, _) { make_private returned _ }
+
+  line = Row { server: @server, spot, answered: Clock.now(), answer }.line()
   make_private(@path, @log.file)
 
   // A power cut can keep the end of a write and lose its start, so the line end has to come later.
-  @log.add(row.line().trim_suffix("\n"))
+  @log.add(line.bytes[..line.size - 1])
   @log.sync()
-  @log.add("\n")
+  @log.add(line.bytes[line.size - 1..])
   @log.sync()
   @added += 1
 }
@@ -102,4 +135,14 @@ fn make_private(path: Path, file: io.File) {
 
   // Some disks, such as FAT, ignore modes.
   if (file_details.metadata_of(file).mode & 0o077) != 0 { fail file.error(:unsupported) }
+}
+
+// ## What the claims mean
+
+spec fn is_known_cache(path: Path, others: [Path]) -> Bool {
+  last cache_rows.parse returned _ and every other in others {
+    any io.is_same_file(first, second) returned false {
+      identical(first, path) and identical(second, other)
+    }
+  }
 }

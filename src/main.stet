@@ -71,6 +71,16 @@ fn server_site(address: cli.Setting) -> web.Site {
 
 // Returns none if the run has no cache file.
 fn open_cache(options: Options, jobs: [batch.Job]) -> (CacheFile, List<Row>)? {
+  claim if succeeds { (result is none) == (options.cache is none) }
+  claim if succeeds and result is some((file, _)) { file.server == options.server.text() }
+
+  // The cache is checked against every log and every output.
+  claim before cache_file.open(_, _, others) {
+    others.size == 2 * jobs.size and every i in 0..jobs.size {
+      identical(others[i], jobs[i].input) and identical(others[jobs.size + i], jobs[i].output)
+    }
+  }
+
   path = (try options.cache).path()
   others = jobs.map(job => job.input) + jobs.map(job => job.output)
   cache_file.open(path, options.server.text(), others)
@@ -86,11 +96,15 @@ fn run(
   // The run goes by the options that were given.
   claim before Geocoder.new(_, rate) { rate.requests == options.rate and rate.per == options.per }
   claim before geocoder.new_pace(rate) { rate.requests == options.rate and rate.per == options.per }
-  claim before Tagger.new(_, tolerance, max_cells, max_age) {
+  claim before Tagger.new(_, tolerance, max_cells, max_age, is_offline) {
     tolerance == options.tolerance
       and max_cells == options.cache_cells
       and max_age == options.cache_age
+      and is_offline == options.offline
   }
+
+  claim before batch.run(_, labeler) { (labeler.file is none) == (cache is none) }
+  claim if options.offline { web.Client.send never called }
 
   rate = Rate { requests: options.rate, per: options.per }
   server = Geocoder(site, rate)

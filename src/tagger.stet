@@ -29,26 +29,42 @@ data Cached { label: Label, stored_at: Moment? = none }
 // `saved` counts the points that reused an answer of the server's, and so needed no request.
 // `reused` counts those of them whose answer came from an earlier run.
 // `opening_failures` counts the lookups that failed before the server first answered.
-// `lookups` lets a claim say where a cached label came from.
+// `lookups`, and the `rows` that were usable as the run started, let a claim say where a cached
+// label came from.
 pub unique type Tagger {
   pub readonly geocoder: Geocoder,
   pub readonly saved: Int = 0,
   pub readonly reused: Int = 0,
   pub readonly file: CacheFile? = none,
+  pub readonly is_offline: Bool,
   tolerance: Tolerance,
   cache: lru.Lru<grid.Cell, Cached>,
   max_age: CacheAge,
-  is_offline: Bool,
   has_answered: Bool = false,
   opening_failures: Size = 0,
   lookups: ProofOnly<List<Lookup>> = proof_only([]),
+  rows: ProofOnly<List<Row>> = proof_only([]),
 }
   claim lru.is_well_formed(@cache) and @cache.max_weight == 0
 
-  // Whatever is cached for a cell came from a lookup inside that cell.
+  // Whatever is cached for a cell came from a lookup inside that cell, or from a row for a spot
+  // there.
   claim every cell: grid.Cell {
-    if lru.value_of(@cache, cell) is some(known) { was_looked_up_in(cell, known.label, @lookups) }
+    if lru.value_of(@cache, cell) is some(known) {
+      if known.stored_at is some(answered) {
+        any row in @rows {
+          is_row_for(row, cell, known.label) and row.answered == answered
+        }
+      } else {
+        was_looked_up_in(cell, known.label, @lookups)
+      }
+    }
   }
+
+  // Only the rows of the file's own server are used.
+  claim every row in @rows { row.server == @file?.server }
+
+  claim if @is_offline { @lookups.is_empty() }
 
   // If the first three lookups fail, there's never a fourth.
   claim if starts_with_three_failures(@lookups) { @lookups.size == 3 }
@@ -70,6 +86,7 @@ pub fn Tagger.new(
 ) -> Tagger {
   claim result.tolerance == tolerance and result.lookups.is_empty() and result.saved == 0
   claim result.cache.max_entries == max_cells and result.max_age == max_age
+  claim result.is_offline == is_offline and result.file is none and result.reused == 0
 
   cache: lru.Lru<grid.Cell, Cached> = lru.Lru.new(max_entries: max_cells, max_weight: 0)
   Tagger { geocoder, tolerance, cache, max_age, is_offline }
@@ -77,16 +94,29 @@ pub fn Tagger.new(
 
 // Caches the usable ones of the file's `rows`, and from now on adds each answer to it.
 pub fn Tagger.use_file(edit self, take file: CacheFile, take rows: List<Row>) {
-  (started, now) = (Clock.monotonic(), Clock.now())
-  rows.sort_by(row => row.answered)
-  for row in rows {
-    if not row.is_usable(file.server, @max_age, now) { continue }
-    known = Cached { label: row.answer, stored_at: row.answered }
-    expires = started + (@max_age - (now - row.answered))
-    _ = @cache.put(grid.cell_of(row.spot, @tolerance), known, weight: 0, expires)
-  }
+  require @file is none
 
-  @file = file
+  claim @file is some(held) and held.server == old file.server
+  claim @is_offline == old @is_offline
+
+  // Only the file's own rows are used, and none that's dated in the future.
+  claim last Clock.now returned now
+    and every row in @rows { (old rows).has(row) and row.answered <= now }
+
+  (started, now) = (Clock.monotonic(), Clock.now())
+  rows.retain(row => row.is_usable(file.server, @max_age, now))
+  rows.sort_by(row => row.answered)
+  (@file, @rows) = (file, proof_only(rows))
+  for row in rows {
+    @cache_row(row, expires: started + (@max_age - (now - row.answered)))
+  }
+}
+
+fn Tagger.cache_row(edit self, row: Row, expires: MonotonicTime) {
+  proved require @rows.has(row)
+
+  known = Cached { label: row.answer, stored_at: row.answered }
+  _ = @cache.put(grid.cell_of(row.spot, @tolerance), known, weight: 0, expires)
 }
 
 // Returns a label for each point, even if the server fails. Fails if an answer can't be stored.
@@ -97,7 +127,8 @@ pub fn Tagger.label_all(edit self, points: [Point]) -> List<Label> {
       and every i in 0..points.size { @is_right_label(points[i].position, result[i]) }
   }
 
-  claim @tolerance == old @tolerance
+  claim @tolerance == old @tolerance and @is_offline == old @is_offline
+  claim if old @is_offline { web.Client.send never called }
 
   // The counts carry on from log to log, and no point adds to both the lookups and the saved.
   claim @geocoder.requests == old @geocoder.requests + web.Client.send.calls.size
@@ -110,7 +141,33 @@ pub fn Tagger.label_all(edit self, points: [Point]) -> List<Label> {
 
 fn Tagger.label(edit self, position: Position?) -> Label {
   claim if succeeds { @is_right_label(position, result) }
-  claim @tolerance == old @tolerance
+  claim @tolerance == old @tolerance and @is_offline == old @is_offline
+  claim @rows == old @rows and @file?.server == old @file?.server
+  claim if old @is_offline { web.Client.send never called }
+
+  // An answer that this run didn't get is counted as reused, and has passed `reuse`'s test of its
+  // age.
+  claim if succeeds and position is some(point) and result.is_answer() {
+    cell = grid.cell_of(point, @tolerance)
+    if @reused == old @reused {
+      was_looked_up_in(cell, result, @lookups)
+    } else {
+      @reused == old @reused + 1
+        and @saved == old @saved + 1
+        and last Tagger.reuse(_, asked, _) returned some(known)
+        and asked == cell
+        and known == result
+    }
+  }
+
+  // With a cache file, each answer is stored before this returns, and nothing else ever is.
+  claim if succeeds and old @file is not none {
+    after Geocoder.look_up(_, _) returned _ { CacheFile.add returned _ }
+  }
+
+  claim before CacheFile.add(_, spot, answer) {
+    last Geocoder.look_up(_, asked) returned given and asked == spot and given == answer
+  }
 
   // `lookups` is a true record of what the server was asked, and of what came of it.
   claim Geocoder.look_up.calls.size <= 1
@@ -131,7 +188,7 @@ fn Tagger.label(edit self, position: Position?) -> Label {
   }
 
   // A cell's label is cached, and the server isn't asked again unless that has expired or gone.
-  claim if succeeds and position is some(point) and not starts_with_three_failures(old @lookups) {
+  claim if succeeds and position is some(point) and not (old self).asks_nothing() {
     lru.value_of(@cache, grid.cell_of(point, @tolerance))?.label == result
   }
 
@@ -175,7 +232,19 @@ fn Tagger.label(edit self, position: Position?) -> Label {
 
 // Returns the cell's label if it's cached and hasn't expired, and counts the request that saves.
 fn Tagger.reuse(edit self, cell: grid.Cell, now: MonotonicTime) -> Label? {
-  claim result == lru.live_value_of(old @cache, cell, now)?.label
+  claim if lru.live_value_of(old @cache, cell, now) is some(known)
+      and known.stored_at is some(answered) {
+    last Clock.now returned date
+      and result == if date - answered < @max_age { known.label } else { none }
+  } else {
+    result == lru.live_value_of(old @cache, cell, now)?.label
+  }
+
+  // Whatever is counted as reused is this server's answer for a spot in the cell, and young enough.
+  claim @reused == old @reused
+    or (result is some(label) and last Clock.now returned date and any row in @rows {
+      is_row_for(row, cell, label) and date - row.answered < @max_age
+    })
 
   known = try @cache.get(cell, now)
   if known.stored_at is some(answered) {
@@ -198,12 +267,20 @@ fn ask(edit server: Geocoder, spot: Position) -> Label {
 
 // ## What the claims mean
 
-// A point gets what came of a lookup inside its own cell, unless it has no position. Once the
-// first three lookups have failed, it gets `no_answer` without one.
+// A point gets what came of a lookup inside its own cell, or a stored answer for a spot there,
+// unless it has no position. Only a run that asks nothing more gives `no_answer` without a lookup.
 pub spec fn Tagger.is_right_label(self, position: Position?, label: Label) -> Bool {
   point = position else return label is :unresolved(:bad_position)
-  if starts_with_three_failures(@lookups) { return label is :unresolved(:no_answer) }
-  was_looked_up_in(grid.cell_of(point, @tolerance), label, @lookups)
+  cell = grid.cell_of(point, @tolerance)
+  if any row in @rows { is_row_for(row, cell, label) } { return true }
+  if @asks_nothing() { return label is :unresolved(:no_answer) }
+  was_looked_up_in(cell, label, @lookups)
+}
+
+spec fn Tagger.asks_nothing(self) -> Bool { @is_offline or starts_with_three_failures(@lookups) }
+
+spec fn is_row_for(row: Row, cell: grid.Cell, label: Label) -> Bool {
+  cell.contains(row.spot) and row.answer == label
 }
 
 spec fn was_looked_up_in(cell: grid.Cell, label: Label, lookups: [Lookup]) -> Bool {
@@ -218,10 +295,21 @@ spec fn starts_with_three_failures(lookups: [Lookup]) -> Bool {
 pub proof fn labels_are_within_tolerance(tagger: Tagger, point: Position, label: Label) {
   require tagger.is_right_label(point, label)
 
-  claim if label is not :unresolved(:no_answer) or not starts_with_three_failures(tagger.lookups) {
+  claim if label is not :unresolved(:no_answer) or not tagger.asks_nothing() {
     any lookup in tagger.lookups {
       lookup.label == label and grid.is_within(point, lookup.spot, tagger.tolerance)
     }
+      or any row in tagger.rows {
+        row.answer == label and grid.is_within(point, row.spot, tagger.tolerance)
+      }
+  }
+
+  prove every row in tagger.rows {
+    if grid.cell_of(point, tagger.tolerance).contains(row.spot) {
+      grid.is_within(point, row.spot, tagger.tolerance)
+    }
+  } by {
+    grid.cell_is_within_tolerance(point, row.spot, tagger.tolerance)
   }
 
   prove every lookup in tagger.lookups {
