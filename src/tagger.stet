@@ -312,6 +312,7 @@ pub proof fn labels_are_within_tolerance(tagger: Tagger, point: Position, label:
     grid.cell_is_within_tolerance(point, row.spot, tagger.tolerance)
   }
 
+  // A lookup's spot is near for the same reason as a row's: it's in the point's cell.
   prove every lookup in tagger.lookups {
     if grid.cell_of(point, tagger.tolerance).contains(lookup.spot) {
       grid.is_within(point, lookup.spot, tagger.tolerance)
