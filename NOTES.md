@@ -1,7 +1,10 @@
 # Notes
 
 ## Open questions
-None.
+- **Is a quote that never closes a cut, if whole rows follow it?** As CSV it's one last row without
+  its line end, but removing it could cost many rows for one slip in an editor. So the cache is
+  refused, with that line. A kill can't leave that: a row whose place has a line that looks like a
+  row is written with every cell in quotes, and is then known for a cut.
 
 ## Rules that must always hold
 1. A point always falls in the same cell, and that cell contains it.
@@ -23,7 +26,8 @@ None.
    use the cache file.
 10. A stored answer only labels a point if the same server gave it, less than `--cache-age` ago, for
     a spot within this run's tolerance.
-11. The cache never changes my originals, and nobody else can read the rows that a run adds.
+11. The cache never changes my originals, and nobody else can read the rows that a run adds. The
+    limits are someone who opened the file while it was still public, and root using another's file.
 
 ## Other rules
 - Requests go one at a time. The gap of `--per` divided by `--rate` is counted from the end of the
@@ -63,16 +67,17 @@ None.
 - A kept copy of a private ride has its bytes saved again with mode 0600, unless it has that already.
 - Output lines end in LF, and blank lines and a byte-order mark are dropped. Cells aren't escaped
   for a spreadsheet.
-- One log at a time is held in memory, at about 550 bytes a point.
-- A stored answer is dropped as soon as either the date or the time that the run has taken says that
-  it's too old, so neither a laptop's sleep nor a clock that's set back lengthens its life.
+- One log at a time is held in memory, at about 550 bytes a point. The cache file is read whole as
+  the run starts, and a million rows take about 330 MB.
+- A stored answer isn't used if either the date or the time that the run has taken says that it's
+  too old, so neither a laptop's sleep nor a clock that's set back lengthens its life.
 - Failed cells take up room in `--cache-cells` too. A stored answer that's pushed out, or that
   expires during a run, is asked for again and gets a new row.
 - A cache's row can be read if it's UTF-8 and valid CSV, and has five cells: any server, a position,
   an RFC 3339 time, and a place that's empty or isn't blank. That goes for other servers' rows too.
   CR LF, blank lines and a byte-order mark are accepted.
-- A quote that never closes counts as a cut only in the last row's place. If it has taken in a whole
-  later row, the cache is refused instead, so that a slip in an editor can't cost those rows.
+- A quote that never closes counts as a cut only if it opens a row's place, and has taken in no whole
+  later row. Otherwise the cache is refused.
 - A cache that's only zeros, and no longer than its header, counts as empty, as a power cut leaves it.
 - The cache is locked, made private, and given its header or rid of a cut row as the run starts, even
   with `--offline`. So one that can't be written or made private refuses the run. A read-only one of
