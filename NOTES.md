@@ -1,10 +1,12 @@
 # Notes
 
 ## Open questions
-- **Is a quote that never closes a cut, if whole rows follow it?** As CSV it's one last row without
-  its line end, but removing it could cost many rows for one slip in an editor. So the cache is
-  refused, with that line. A kill can't leave that: a row whose place has a line that looks like a
-  row is written with every cell in quotes, and is then known for a cut.
+- **May `--bridge` give a point a place from further away than the tolerance, or from an expired
+  answer?** The ticket bridges any short gap with one place on both sides, but a short gap can go far
+  from that road. That would break rules 2 and 10, which the ticket doesn't name, so they win. A
+  point is only bridged if the answer for the row before or after its gap was looked up within the
+  tolerance of it and, if that's a stored answer, was still young enough at that point. The gap's
+  other points are still bridged. To bridge regardless, those two rules need an exception.
 
 ## Rules that must always hold
 1. A point always falls in the same cell, and that cell contains it.
@@ -28,6 +30,8 @@
     a spot within this run's tolerance.
 11. The cache never changes my originals, and nobody else can read the rows that a run adds. The
     limits are someone who opened the file while it was still public, and root using another's file.
+12. Bridging only ever changes a point that would have been `no_answer`.
+13. Bridging never changes what's sent to the server, or what's stored in the cache.
 
 ## Other rules
 - Requests go one at a time. The gap of `--per` divided by `--rate` is counted from the end of the
@@ -77,7 +81,8 @@
   an RFC 3339 time, and a place that's empty or isn't blank. That goes for other servers' rows too.
   CR LF, blank lines and a byte-order mark are accepted.
 - A quote that never closes counts as a cut only if it opens a row's place, and has taken in no whole
-  later row. Otherwise the cache is refused.
+  later row. Otherwise the cache is refused. A row whose place has a line that looks like a row is
+  written with every cell in quotes, so that a cut in it is still known for one.
 - A cache that's only zeros, and no longer than its header, counts as empty, as a power cut leaves it.
 - The cache is locked, made private, and given its header or rid of a cut row as the run starts, even
   with `--offline`. So one that can't be written or made private refuses the run. A read-only one of
@@ -85,3 +90,8 @@
 - `--out` is made before the cache is opened, but no other folder is made for the cache.
 - If the cache is moved, replaced or added to during a run, the next answer can't be stored. The log
   that was being labeled then isn't saved.
+- Bridging measures from the spot that was really asked about, which for a stored answer needn't be
+  its cell's center. Distances are rounded up as a cell's are, by up to 3% as far as 60° from the
+  equator and by more beyond, so a point that's barely within the tolerance may stay `no_answer`.
+- A gap's length counts all of its rows, including any that are too far away to be bridged.
+- A `--bridge` that doesn't fit in 64 bits is refused, like any other option's number.
