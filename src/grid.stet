@@ -76,6 +76,27 @@ pub fn Cell.center(self) -> Position {
   Position { latitude: @latitudes.middle(), longitude: @longitudes.middle() }
 }
 
+// Returns true if `spot` is no further from `point` than `tolerance`, in whichever cells they are.
+pub fn is_near(point: Position, spot: Position, tolerance: Tolerance) -> Bool {
+  claim never panics
+  claim result == (squared_distance(point, spot) <= square(tolerance * 1_000_000))
+
+  crosses_equator = (point.latitude < 0) != (spot.latitude < 0)
+  widest_at = if crosses_equator { 0 } else { min(point.latitude.abs(), spot.latitude.abs()) }
+
+  // Longitude goes the short way round, which may be across the date line.
+  eastward = (point.longitude - spot.longitude + max_longitude).floor_mod(2 * max_longitude)
+  north: i128 = unrounded(point.latitude - spot.latitude) * latitude_length
+  east: i128 = unrounded(eastward - max_longitude) * longitude_length(widest_at)
+  limit: i128 = tolerance * 1_000_000
+  north * north + east * east <= limit * limit
+}
+
+// The most that a point can be from a spot, given that it was rounded down to `offset` from there.
+fn unrounded(offset: Int) -> Int {
+  if offset < 0 { -offset } else { offset + 1 }
+}
+
 fn Span.middle(self) -> Int { @start + (@end - @start) / 2 }
 
 // Returns the span between two multiples of `size` that holds `angle`, cut short at the map's
@@ -98,6 +119,19 @@ pub spec fn is_within(point: Position, other: Position, tolerance: Tolerance) ->
   east = (point.longitude - other.longitude).abs() * longitude_lengths[nearer_equator / one_degree]
   square(north) + square(east) <= square(tolerance * 1_000_000)
 }
+
+// The square of the distance in micrometers from `spot` to the furthest point that's rounded down
+// to `point`, with longitude measured at whichever latitude between them makes it longest.
+spec fn squared_distance(point: Position, spot: Position) -> Int {
+  (south, north) = (min(point.latitude, spot.latitude), max(point.latitude, spot.latitude))
+  nearest_equator = if south > 0 { south } else if north < 0 { -north } else { 0 }
+  (up, along) = (point.latitude - spot.latitude, point.longitude - spot.longitude)
+  height = max(up.abs(), (up + 1).abs())
+  width = max(short_way(along), short_way(along + 1))
+  square(height * latitude_length) + square(width * longitude_lengths[nearest_equator / one_degree])
+}
+
+spec fn short_way(angle: Int) -> Int { min(angle.abs(), 360 * one_degree - angle.abs()) }
 
 // Whether `angle` is as far from one end as from the other, to the nearest microdegree.
 spec fn Span.is_halved_by(self, angle: Int) -> Bool {

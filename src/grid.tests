@@ -81,3 +81,50 @@ test "a cell in London" {
   expect cell.longitudes == Span { start: -127_889, end: -126_882 }
   expect cell.center() == Position { latitude: 51_507_526, longitude: -127_386 }
 }
+
+// ## Points in different cells
+
+// The great circle between two points, in meters, on a sphere that's smaller than the Earth. For
+// points that are far apart, it's nearer to their distance than the straight line is.
+fn arc(point: Position, spot: Position) -> F64 {
+  (a, b) = (radians(point.latitude), radians(spot.latitude))
+  east = radians(point.longitude - spot.longitude)
+  half_chord = ((a - b) / 2.0).sin().powi(2) + a.cos() * b.cos() * (east / 2.0).sin().powi(2)
+  2.0 * 6_335_000.0 * half_chord.clamp(0.0, 1.0).sqrt().asin()
+}
+
+test "no spot that's beyond the tolerance is near" (point: Position, spot: Position) {
+  line = distance(point.latitude, point.longitude, spot.latitude, spot.longitude)
+  meters = max(line, arc(point, spot)).floor().to_int() else panic("it's a distance")
+  if Tolerance.of(meters) is some(too_short) { expect not is_near(point, spot, too_short) }
+}
+
+test "a way across the equator is measured there" {
+  point = Position { latitude: 60 * one_degree, longitude: 0 }
+  opposite = Position { latitude: -60 * one_degree, longitude: -max_longitude }
+  expect not is_near(point, opposite, 20_000_000)
+}
+
+test "a spot is near until it's almost at the tolerance, even across the equator or the date line" {
+  spot = Position {
+    latitude: each(0, 51_499_930, -59_999_000),
+    longitude: each(0, -max_longitude, max_longitude - 1),
+  }
+
+  for north in -1000..=1000 by 25 {
+    for east in -2000..=2000 by 25 {
+      longitude = (spot.longitude + east + max_longitude).floor_mod(2 * max_longitude)
+      point = Position { latitude: spot.latitude + north, longitude: longitude - max_longitude }
+      meters = distance(point.latitude, point.longitude, spot.latitude, spot.longitude)
+      expect if is_near(point, spot, 100) { meters <= 100.0 } else { meters > 96.5 }
+    }
+  }
+}
+
+test "a point that was rounded toward a spot isn't near it for that" {
+  // Nine microdegrees of latitude are just over a meter here, and 8.999 is read as 8.
+  spot = Position { latitude: 80 * one_degree, longitude: 0 }
+  (north, is_within_a_meter) = each((-9, false), (-8, true), (7, true), (8, false))
+  point = Position { latitude: spot.latitude + north, longitude: 0 }
+  expect is_near(point, spot, 1) == is_within_a_meter
+}
