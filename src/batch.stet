@@ -5,6 +5,7 @@ import io
 import system
 import web
 import ./cache_file { CacheFile }
+import ./finding { Finding }
 import ./label { Label }
 import ./ride_log { RideLog }
 import ./tagger { Tagger }
@@ -88,8 +89,10 @@ pub fn run(jobs: [Job], edit tagger: Tagger) -> Bool {
   claim before save(path, contents, _) {
     last read_log(input) returned some(log)
       and jobs.any(job => identical(job, Job { input, output: path }))
-      and last Tagger.label_all(_, points) returned labels
+      and last Tagger.label_all(_, points) returned findings
       and points == log.points
+      and last labels_of(given) returned labels
+      and given == findings
       and last read_replaceable(checked) returned earlier
       and identical(checked, path)
       and if earlier is some(file) and log.is_better_labeled_in(file, labels) {
@@ -123,7 +126,7 @@ pub fn run(jobs: [Job], edit tagger: Tagger) -> Bool {
   }
 
   claim if succeeds and result {
-    every Tagger.label_all(_, _) returned labels { not labels.has(:unresolved(:no_answer)) }
+    every labels_of(_) returned labels { not labels.has(:unresolved(:no_answer)) }
   }
 
   // An offline run sends nothing.
@@ -132,7 +135,7 @@ pub fn run(jobs: [Job], edit tagger: Tagger) -> Bool {
   // Nothing else makes it incomplete.
   claim if succeeds and not result {
     read_log returned none
-      or any Tagger.label_all(_, _) returned labels { labels.has(:unresolved(:no_answer)) }
+      or any labels_of(_) returned labels { labels.has(:unresolved(:no_answer)) }
   }
 
   var total = Tally {}, is_complete = true
@@ -143,7 +146,7 @@ pub fn run(jobs: [Job], edit tagger: Tagger) -> Bool {
       continue
     }
 
-    labels = tagger.label_all(log.points)
+    labels = labels_of(tagger.label_all(log.points))
     if labels.has(:unresolved(:no_answer)) { is_complete = false }
 
     // The original may have been made private while it was being labeled.
@@ -172,6 +175,8 @@ pub fn run(jobs: [Job], edit tagger: Tagger) -> Bool {
 
   is_complete
 }
+
+fn labels_of(findings: [Finding]) -> List<Label> { findings.map(found => found.label()) }
 
 fn save(path: Path, contents: [u8], privately: Bool) {
   claim before io.save(to, bytes, _) { not privately and identical(to, path) and bytes == contents }

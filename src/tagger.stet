@@ -4,6 +4,7 @@ import lru
 import web
 import ./cache_file { CacheFile }
 import ./cache_rows { Row }
+import ./finding { Finding, Lookup, Miss, Stored }
 import ./geocoder { Geocoder }
 import ./grid { Tolerance }
 import ./label { Label }
@@ -20,12 +21,6 @@ const max_opening_failures = 3
 pub type CacheSize = Int where it >= 1, "must be at least 1"
 pub type CacheAge = Duration where it > 0s, "must be above 0s"
 
-// A spot that the server was asked about. `label` is its answer, or `no_answer` if it gave none.
-data Lookup { spot: Position, label: Label }
-
-// `stored_at` is when an earlier run got this label, or none if this run did.
-data Cached { label: Label, stored_at: Moment? = none }
-
 // `saved` counts the points that reused an answer of the server's, and so needed no request.
 // `reused` counts those of them whose answer came from an earlier run.
 // `opening_failures` counts the lookups that failed before the server first answered.
@@ -38,7 +33,7 @@ pub unique type Tagger {
   pub readonly file: CacheFile? = none,
   pub readonly is_offline: Bool,
   tolerance: Tolerance,
-  cache: lru.Lru<grid.Cell, Cached>,
+  cache: lru.Lru<grid.Cell, Lookup>,
   max_age: CacheAge,
   has_answered: Bool = false,
   opening_failures: Size = 0,
@@ -51,13 +46,7 @@ pub unique type Tagger {
   // there.
   claim every cell: grid.Cell {
     if lru.value_of(@cache, cell) is some(known) {
-      if known.stored_at is some(answered) {
-        any row in @rows {
-          is_row_for(row, cell, known.label) and row.answered == answered
-        }
-      } else {
-        was_looked_up_in(cell, known.label, @lookups)
-      }
+      cell.contains(known.spot) and is_recorded(known, @lookups, @rows)
     }
   }
 
@@ -88,7 +77,7 @@ pub fn Tagger.new(
   claim result.cache.max_entries == max_cells and result.max_age == max_age
   claim result.is_offline == is_offline and result.file is none and result.reused == 0
 
-  cache: lru.Lru<grid.Cell, Cached> = lru.Lru.new(max_entries: max_cells, max_weight: 0)
+  cache: lru.Lru<grid.Cell, Lookup> = lru.Lru.new(max_entries: max_cells, max_weight: 0)
   Tagger { geocoder, tolerance, cache, max_age, is_offline }
 }
 
@@ -115,16 +104,17 @@ pub fn Tagger.use_file(edit self, take file: CacheFile, take rows: List<Row>) {
 fn Tagger.cache_row(edit self, row: Row, expires: MonotonicTime) {
   proved require @rows.has(row)
 
-  known = Cached { label: row.answer, stored_at: row.answered }
+  stored = Stored { answered: row.answered, expires }
+  known = Lookup { spot: row.spot, label: row.answer, stored }
   _ = @cache.put(grid.cell_of(row.spot, @tolerance), known, weight: 0, expires)
 }
 
-// Returns a label for each point, even if the server fails. Fails if an answer can't be stored.
-pub fn Tagger.label_all(edit self, points: [Point]) -> List<Label> {
-  // Each label is for the point in the same place.
+// Returns a finding for each point, even if the server fails. Fails if an answer can't be stored.
+pub fn Tagger.label_all(edit self, points: [Point]) -> List<Finding> {
+  // Each finding is for the point in the same place.
   claim if succeeds {
     result.size == points.size
-      and every i in 0..points.size { @is_right_label(points[i].position, result[i]) }
+      and every i in 0..points.size { @is_right_finding(points[i].position, result[i]) }
   }
 
   claim @tolerance == old @tolerance and @is_offline == old @is_offline
@@ -139,24 +129,24 @@ pub fn Tagger.label_all(edit self, points: [Point]) -> List<Label> {
   points.map(point => @label(point.position))
 }
 
-fn Tagger.label(edit self, position: Position?) -> Label {
-  claim if succeeds { @is_right_label(position, result) }
+fn Tagger.label(edit self, position: Position?) -> Finding {
+  claim if succeeds { @is_right_finding(position, result) }
   claim @tolerance == old @tolerance and @is_offline == old @is_offline
   claim @rows == old @rows and @file?.server == old @file?.server
   claim if old @is_offline { web.Client.send never called }
 
   // An answer that this run didn't get is counted as reused, and has passed `reuse`'s test of its
   // age.
-  claim if succeeds and position is some(point) and result.is_answer() {
+  claim if succeeds and position is some(point) and result.label().is_answer() {
     cell = grid.cell_of(point, @tolerance)
     if @reused == old @reused {
-      was_looked_up_in(cell, result, @lookups)
+      was_looked_up_in(cell, result.label(), @lookups)
     } else {
       @reused == old @reused + 1
         and @saved == old @saved + 1
         and last Tagger.reuse(_, asked, _) returned some(known)
         and asked == cell
-        and known == result
+        and result == :answered(known)
     }
   }
 
@@ -189,7 +179,7 @@ fn Tagger.label(edit self, position: Position?) -> Label {
 
   // A cell's label is cached, and the server isn't asked again unless that has expired or gone.
   claim if succeeds and position is some(point) and not (old self).asks_nothing() {
-    lru.value_of(@cache, grid.cell_of(point, @tolerance))?.label == result
+    lru.value_of(@cache, grid.cell_of(point, @tolerance))?.label == result.label()
   }
 
   claim before Geocoder.look_up(_, _) {
@@ -203,21 +193,23 @@ fn Tagger.label(edit self, position: Position?) -> Label {
 
   // A point is counted as saved exactly when it gets an answer without a lookup.
   claim if succeeds {
-    is_reused = Geocoder.look_up never called and result is :place(_) | :unresolved(:no_place)
+    is_reused =
+      Geocoder.look_up never called and result.label() is :place(_) | :unresolved(:no_place)
     @saved == old @saved + if is_reused { 1 } else { 0 }
   }
 
   // Every request is counted as sent.
   claim @geocoder.requests == old @geocoder.requests + web.Client.send.calls.size
 
-  point = position else return :unresolved(:bad_position)
+  point = position else return :bad_position
   cell = grid.cell_of(point, @tolerance)
-  if @reuse(cell, Clock.monotonic()) is some(known) { return known }
-  if @is_offline or @opening_failures == max_opening_failures { return :unresolved(:no_answer) }
+  if @reuse(cell, Clock.monotonic()) is some(known) { return finding_for(point, known) }
+  if @is_offline or @opening_failures == max_opening_failures { return missed(point) }
 
   spot = cell.center()
   fresh = ask(edit @geocoder, spot)
-  @lookups = proof_only(@lookups + [Lookup { spot, label: fresh }])
+  lookup = Lookup { spot, label: fresh }
+  @lookups = proof_only(@lookups + [lookup])
   proof grid.center_is_in_the_cell(point, @tolerance)
 
   if fresh.is_answer() { @has_answered = true }
@@ -225,36 +217,44 @@ fn Tagger.label(edit self, position: Position?) -> Label {
   if @opening_failures == max_opening_failures { Log.line("geotag: giving up on the server") }
 
   age = if fresh.is_answer() { @max_age } else { failure_age }
-  _ = @cache.put(cell, Cached { label: fresh }, weight: 0, expires: Clock.monotonic() + age)
+  _ = @cache.put(cell, lookup, weight: 0, expires: Clock.monotonic() + age)
   if fresh.is_answer() and edit @file is some(file) { file.add(spot, fresh) }
-  fresh
+  finding_for(point, lookup)
 }
 
-// Returns the cell's label if it's cached and hasn't expired, and counts the request that saves.
-fn Tagger.reuse(edit self, cell: grid.Cell, now: MonotonicTime) -> Label? {
+fn finding_for(point: Position, take lookup: Lookup) -> Finding {
+  if lookup.label.is_answer() { :answered(lookup) } else { missed(point) }
+}
+
+fn missed(point: Position) -> Finding {
+  :missed(Miss { point, date: Clock.now(), time: Clock.monotonic() })
+}
+
+// Returns the cell's lookup if it's cached and hasn't expired, and counts the request that saves.
+fn Tagger.reuse(edit self, cell: grid.Cell, now: MonotonicTime) -> Lookup? {
   claim if lru.live_value_of(old @cache, cell, now) is some(known)
-      and known.stored_at is some(answered) {
+      and known.stored is some(stored) {
     last Clock.now returned date
-      and result == if date - answered < @max_age { known.label } else { none }
+      and result == if date - stored.answered < @max_age { known } else { none }
   } else {
-    result == lru.live_value_of(old @cache, cell, now)?.label
+    result == lru.live_value_of(old @cache, cell, now)
   }
 
   // Whatever is counted as reused is this server's answer for a spot in the cell, and young enough.
   claim @reused == old @reused
-    or (result is some(label) and last Clock.now returned date and any row in @rows {
-      is_row_for(row, cell, label) and date - row.answered < @max_age
+    or (result is some(known) and last Clock.now returned date and any row in @rows {
+      is_row_for(row, cell, known.label) and date - row.answered < @max_age
     })
 
   known = try @cache.get(cell, now)
-  if known.stored_at is some(answered) {
+  if known.stored is some(stored) {
     // The cache's own clock stands still while a laptop sleeps.
-    if Clock.now() - answered >= @max_age { return none }
+    if Clock.now() - stored.answered >= @max_age { return none }
     @reused += 1
   }
 
   if known.label.is_answer() { @saved += 1 }
-  known.label
+  known
 }
 
 fn ask(edit server: Geocoder, spot: Position) -> Label {
@@ -275,6 +275,23 @@ pub spec fn Tagger.is_right_label(self, position: Position?, label: Label) -> Bo
   if any row in @rows { is_row_for(row, cell, label) } { return true }
   if @asks_nothing() { return label is :unresolved(:no_answer) }
   was_looked_up_in(cell, label, @lookups)
+}
+
+// A finding has the right label. An answer says truly where and when it came from, and a miss has
+// its own point.
+pub spec fn Tagger.is_right_finding(self, position: Position?, found: Finding) -> Bool {
+  @is_right_label(position, found.label()) and match found {
+    :answered(lookup) => lookup.label.is_answer() and is_recorded(lookup, @lookups, @rows)
+    :missed(miss) => position == miss.point
+    :bad_position => position is none
+  }
+}
+
+spec fn is_recorded(known: Lookup, lookups: [Lookup], rows: [Row]) -> Bool {
+  stored = known.stored else return lookups.has(known)
+  any row in rows {
+    row.spot == known.spot and row.answer == known.label and row.answered == stored.answered
+  }
 }
 
 spec fn Tagger.asks_nothing(self) -> Bool { @is_offline or starts_with_three_failures(@lookups) }
