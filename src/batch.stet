@@ -4,8 +4,8 @@ import file_details
 import io
 import system
 import web
+import ./bridge
 import ./cache_file { CacheFile }
-import ./finding { Finding }
 import ./label { Label }
 import ./ride_log { RideLog }
 import ./tagger { Tagger }
@@ -79,9 +79,9 @@ fn read_replaceable(output: Path) -> List<u8>? {
 // Returns the file's device and inode, or none if there's no such file.
 fn identity(path: Path) -> (Int, Int)? { io.stat(path).map(stat => (stat.device, stat.inode)) }
 
-// Returns true unless a log couldn't be read or the server failed for some point. It stops at the
-// first log or answer that can't be saved, since the requests for the rest would be wasted too.
-pub fn run(jobs: [Job], edit tagger: Tagger) -> Bool {
+// Returns true unless a log couldn't be read or some point is left with `no_answer`. It stops at
+// the first log or answer that can't be saved, since the requests for the rest would be wasted too.
+pub fn run(jobs: [Job], edit tagger: Tagger, bridging: bridge.Limits?) -> Bool {
   claim never uses files except [files.read, save, CacheFile.add]
 
   // What's saved for a job is its own log, with the labels that were made for that log's points.
@@ -91,8 +91,9 @@ pub fn run(jobs: [Job], edit tagger: Tagger) -> Bool {
       and jobs.any(job => identical(job, Job { input, output: path }))
       and last Tagger.label_all(_, points) returned findings
       and points == log.points
-      and last labels_of(given) returned labels
+      and last bridge.labels(given, limits) returned labels
       and given == findings
+      and limits == bridging
       and last read_replaceable(checked) returned earlier
       and identical(checked, path)
       and if earlier is some(file) and log.is_better_labeled_in(file, labels) {
@@ -117,7 +118,7 @@ pub fn run(jobs: [Job], edit tagger: Tagger) -> Bool {
       and privately == answer
   }
 
-  // A run isn't called complete if a log wasn't saved, or if a point got no answer.
+  // A run isn't called complete if a log wasn't saved, or if a point is left with no answer.
   claim if succeeds and result { save.calls.size == jobs.size and save never failed }
   claim if succeeds and result {
     every job in jobs {
@@ -126,7 +127,7 @@ pub fn run(jobs: [Job], edit tagger: Tagger) -> Bool {
   }
 
   claim if succeeds and result {
-    every labels_of(_) returned labels { not labels.has(:unresolved(:no_answer)) }
+    every bridge.labels(_, _) returned labels { not labels.has(:unresolved(:no_answer)) }
   }
 
   // An offline run sends nothing.
@@ -135,10 +136,10 @@ pub fn run(jobs: [Job], edit tagger: Tagger) -> Bool {
   // Nothing else makes it incomplete.
   claim if succeeds and not result {
     read_log returned none
-      or any labels_of(_) returned labels { labels.has(:unresolved(:no_answer)) }
+      or any bridge.labels(_, _) returned labels { labels.has(:unresolved(:no_answer)) }
   }
 
-  var total = Tally {}, is_complete = true
+  var total = Tally {}, bridged = 0, is_complete = true
   for job in jobs {
     was_private = is_private(job.input)
     log = read_log(job.input) else {
@@ -146,7 +147,9 @@ pub fn run(jobs: [Job], edit tagger: Tagger) -> Bool {
       continue
     }
 
-    labels = labels_of(tagger.label_all(log.points))
+    findings = tagger.label_all(log.points)
+    misses = findings.count(found => found is :missed(_))
+    labels = bridge.labels(findings, bridging)
     if labels.has(:unresolved(:no_answer)) { is_complete = false }
 
     // The original may have been made private while it was being labeled.
@@ -164,6 +167,7 @@ pub fn run(jobs: [Job], edit tagger: Tagger) -> Bool {
     var tally = Tally {}
     tally.add(labels)
     total.add(labels)
+    bridged += misses - labels.count(label => label is :unresolved(:no_answer))
     Console.line("{shown(job.input)}: {tally}")
   }
 
@@ -173,10 +177,9 @@ pub fn run(jobs: [Job], edit tagger: Tagger) -> Bool {
     Console.line("Cache: {tagger.reused} reused, {file.added} added")
   }
 
+  if bridging is not none { Console.line("Bridged: {bridged}") }
   is_complete
 }
-
-fn labels_of(findings: [Finding]) -> List<Label> { findings.map(found => found.label()) }
 
 fn save(path: Path, contents: [u8], privately: Bool) {
   claim before io.save(to, bytes, _) { not privately and identical(to, path) and bytes == contents }

@@ -1,4 +1,5 @@
-// geotag --server URL --rate N --tolerance METERS --out FOLDER [--cache FILE [--offline]] LOG...
+// geotag --server URL --rate N --tolerance METERS --out FOLDER [--cache FILE [--offline]]
+//   [--bridge N] LOG...
 //
 // Writes a copy of each ride log, with every point labeled with the road or town that it's on.
 import cli
@@ -7,6 +8,7 @@ import io
 import settings
 import web
 import ./batch
+import ./bridge { GapSize }
 import ./cache_file { CacheFile }
 import ./cache_rows { Row }
 import ./geocoder { Geocoder, Pace, Period, Rate, RequestCount }
@@ -47,12 +49,14 @@ data Options {
   cache_cells: CacheSize = 1_000_000,  // how many cells' answers to keep
   cache_age: CacheAge = 720h,          // how long to keep an answer
   offline: Bool,                       // send nothing, and use only the answers in --cache
+  bridge: GapSize?,                    // fill gaps of up to N no_answer rows along one road
 } where not offline or cache is not none, "--offline needs --cache"
 
 Options is cli.Cli {
   logs as "LOG"
   out as "--out FOLDER"
   cache as "--cache FILE"
+  bridge as "--bridge N"
   server as "--server URL"
   tolerance as "--tolerance METERS"
 }
@@ -86,7 +90,7 @@ fn open_cache(options: Options, jobs: [batch.Job]) -> (CacheFile, List<Row>)? {
   cache_file.open(path, options.server.text(), others)
 }
 
-// Returns true if every log was read and every lookup was answered.
+// Returns true if every log was read and no point is left with `no_answer`.
 fn run(
   options: Options,
   site: web.Site,
@@ -103,7 +107,14 @@ fn run(
       and is_offline == options.offline
   }
 
-  claim before batch.run(_, labeler) { (labeler.file is none) == (cache is none) }
+  claim before batch.run(_, _, bridging) {
+    bridging?.max_rows == options.bridge
+      and if bridging is some(limits) {
+        limits.tolerance == options.tolerance and limits.max_age == options.cache_age
+      }
+  }
+
+  claim before batch.run(_, labeler, _) { (labeler.file is none) == (cache is none) }
   claim if options.offline { web.Client.send never called }
 
   rate = Rate { requests: options.rate, per: options.per }
@@ -112,9 +123,13 @@ fn run(
     Tagger(server, options.tolerance, options.cache_cells, options.cache_age, options.offline)
   if take cache is some((file, rows)) { labeler.use_file(file, rows) }
 
+  bridging = options.bridge.map(max_rows => {
+    bridge.Limits { max_rows, tolerance: options.tolerance, max_age: options.cache_age }
+  })
+
   // The client is quiet because the tagger reports each cell that fails.
   with Http = client.new_pool(quiet: true), Pace = geocoder.new_pace(rate) {
-    batch.run(jobs, edit labeler)
+    batch.run(jobs, edit labeler, bridging)
   }
 }
 

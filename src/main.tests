@@ -197,6 +197,12 @@ test "a wrong command line is refused" {
       ("a.csv --cache-cells 0", "--cache-cells"),
       ("a.csv --cache-age 0s", "--cache-age"),
       ("a.csv --offline", "--offline needs --cache"),
+      ("a.csv --bridge 0", "--bridge"),
+      ("a.csv --bridge -1", "--bridge"),
+      ("a.csv --bridge 1.5", "--bridge"),
+      ("a.csv --bridge two", "--bridge"),
+      ("a.csv --bridge=", "--bridge"),
+      ("a.csv --bridge", "--bridge"),
       ("a.csv --server geocoder", "--server"),
       ("..", ".."),
     )
@@ -1070,5 +1076,136 @@ test "of runs that start together, each has the cache to itself or is refused" {
     }
 
     expect Peers.arrivals.size == 2 and stored_rows().size == 2
+  })
+}
+
+// ## Bridging gaps
+
+// The ticket's rides go along one meridian. `on_mall` is in the cached cell, and `drifted` is in
+// the next.
+const on_mall = "51.500230"
+const drifted = "51.500260"
+const the_mall = "The Mall, London"
+
+fn ticket_row(latitude: Str, place: Str) -> Text {
+  "{peer_address("nominatim")},{latitude},-0.100197,2026-06-01T08:00:00Z,\"{place}\"\n"
+}
+
+// The cache has The Mall and then `rows`.
+fn write_mall_cache(rows: Str = "") {
+  write_file("places.cache", cache_header + ticket_row("51.499930", the_mall) + rows)
+}
+
+// An empty latitude is a row with no position.
+fn write_ride(name: Str, latitudes: [Str]) {
+  var text = "time,lat,lon\n"
+  for i, latitude in latitudes {
+    text.add(if latitude.is_empty() { "{i + 1},,\n" } else { "{i + 1},{latitude},-0.100200\n" })
+  }
+
+  write_file(name, text)
+}
+
+fn run_offline(arguments: Str) -> CommandResult {
+  run_command(cached("--cache-age 438000h --offline {arguments}"))
+}
+
+// The report of an offline run, in which each saved point is a reused one.
+fn offline_report(logs: [Str], total: Str, reused: Int, bridged: Int) -> Text {
+  "{logs.join("\n")}\nTotal: {total}\nRequests: 0 sent, {reused} saved\n"
+    + "Cache: {reused} reused, 0 added\nBridged: {bridged}\n"
+}
+
+test "short gaps are bridged, and a later run that bridges less keeps those labels" {
+  with_rides(() => {
+    write_mall_cache()
+    write_ride("monday.csv", [on_mall, drifted, on_mall, drifted, drifted, on_mall])
+    tally = "6 labeled, 0 unresolved"
+    expect run_offline("--bridge 2 monday.csv")
+      == CommandResult { stdout: offline_report(["monday.csv: {tally}"], tally, 3, bridged: 3) }
+
+    expect read_file("labeled/monday.csv")?.lines()[2] == "2,{drifted},-0.100200,\"{the_mall}\","
+
+    write_ride("tuesday.csv", [on_mall, drifted, drifted, on_mall, drifted, on_mall])
+    logs = ["monday.csv: kept the earlier labeled log", "tuesday.csv: 4 labeled, 2 unresolved"]
+    expect run_offline("--bridge 1 monday.csv tuesday.csv") == CommandResult {
+      exit_code: 1,
+      stdout: offline_report(logs, "4 labeled, 2 unresolved", 6, bridged: 1),
+    }
+
+    expect labels_in("labeled/monday.csv")
+      == [the_mall, the_mall, the_mall, the_mall, the_mall, the_mall]
+    expect labels_in("labeled/tuesday.csv")
+      == [the_mall, "no_answer", "no_answer", the_mall, the_mall, the_mall]
+
+    // Once it's bridged, the new log is as good as the earlier one.
+    expect run_offline("--bridge 2 monday.csv").stdout.starts_with("monday.csv: {tally}\n")
+  })
+}
+
+test "the two sides of a gap may be in different cells, but not different places" {
+  with_rides(() => {
+    write_mall_cache(
+      ticket_row("51.501196", the_mall) + ticket_row("51.498664", "Birdcage Walk, London")
+    )
+    write_ride("north.csv", [on_mall, "51.500560", "51.500900"])
+    write_ride("south.csv", ["51.499630", "51.499300", "51.498970"])
+    logs = ["north.csv: 3 labeled, 0 unresolved", "south.csv: 2 labeled, 1 unresolved"]
+    expect run_offline("--bridge 5 north.csv south.csv") == CommandResult {
+      exit_code: 1,
+      stdout: offline_report(logs, "5 labeled, 1 unresolved", 4, bridged: 1),
+    }
+  })
+}
+
+test "a gap isn't bridged at either end of a log, or next to a bad position" {
+  with_rides(() => {
+    write_mall_cache()
+    write_ride("monday.csv", [drifted, on_mall, drifted])
+    write_ride("tuesday.csv", [on_mall, drifted, "", on_mall, "", on_mall])
+    logs = ["monday.csv: 1 labeled, 2 unresolved", "tuesday.csv: 3 labeled, 3 unresolved"]
+    expect run_offline("--bridge 5 monday.csv tuesday.csv") == CommandResult {
+      exit_code: 1,
+      stdout: offline_report(logs, "4 labeled, 5 unresolved", 4, bridged: 0),
+    }
+  })
+}
+
+test "a gap isn't bridged next to no_place" {
+  with_rides(() => {
+    write_mall_cache(ticket_row("51.500563", ""))
+    write_ride("monday.csv", [on_mall, "51.499600", drifted, "51.499600", drifted])
+    tally = "1 labeled, 4 unresolved"
+    expect run_offline("--bridge 5 monday.csv") == CommandResult {
+      exit_code: 1,
+      stdout: offline_report(["monday.csv: {tally}"], tally, 3, bridged: 0),
+    }
+  })
+}
+
+test "a gap that the server failed in is bridged, and the failure is still reported" {
+  with_rides(() => {
+    set_peer("nominatim", :down)
+    write_mall_cache()
+    write_ride("monday.csv", [on_mall, drifted, drifted, on_mall])
+    run = run_command(cached("--cache-age 438000h --bridge 2 monday.csv"))
+    expect run.stdout
+      == monday_report("4 labeled, 0 unresolved", "3 sent, 2 saved", 2) + "Bridged: 2\n"
+    expect run.exit_code == 0 and run.stderr.contains("no answer")
+  })
+}
+
+test "--bridge needs no cache" {
+  with_rides(() => {
+    write_ride("monday.csv", [""])
+    tally = "0 labeled, 1 unresolved"
+    expect run_command(command("--bridge 1 monday.csv")) == CommandResult {
+      stdout: "monday.csv: {tally}\nTotal: {tally}\nRequests: 0 sent, 0 saved\nBridged: 0\n",
+    }
+
+    place = expected_place(0, 0)
+    Peers.failures[expected_place(700, 0)] = 404
+    expect label_ride([600, 700, 600], "--bridge 1").stdout.ends_with("1 saved\nBridged: 1\n")
+    expect labels_in() == [place, place, place]
   })
 }
