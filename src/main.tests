@@ -17,6 +17,7 @@ with scenarios
 // south. It fails with a status for each spot in `failures`, and ends each name with `edition`.
 shared type Nominatim {
   arrivals: List<Moment> = [],
+  asked: List<Text> = [],
   failures: Map<Text, Int> = Map(),
   edition: Text = "",
 }
@@ -28,6 +29,7 @@ Nominatim is Peers {
     latitude = request.query.get("lat") else panic("a request has a latitude")
     longitude = request.query.get("lon") else panic("a request has a longitude")
     spot = "{latitude} {longitude}"
+    @asked.push(spot)
     if @failures.get(spot) is some(status) { return FakeResponse { status } }
     if latitude.to_float() is some(degrees) and degrees < -80.0 {
       return FakeResponse { body: `{"error":"Unable to geocode"}` }
@@ -1207,5 +1209,116 @@ test "--bridge needs no cache" {
     Peers.failures[expected_place(700, 0)] = 404
     expect label_ride([600, 700, 600], "--bridge 1").stdout.ends_with("1 saved\nBridged: 1\n")
     expect labels_in() == [place, place, place]
+  })
+}
+
+// ## What bridging mustn't do
+
+test "a short gap that leaves the road isn't given its place" {
+  with_rides(() => {
+    // These are 89 m, 111 m and 11 km from the spot that was asked about.
+    write_mall_cache()
+    write_ride("ride.csv", [on_mall, "51.500730", "51.500930", "51.600000", on_mall])
+    run = run_offline("--bridge 3 ride.csv")
+    expect labels_in() == [the_mall, the_mall, "no_answer", "no_answer", the_mall]
+    expect run.exit_code == 1 and run.stdout.ends_with("Bridged: 1\n")
+  })
+}
+
+test "the tolerance is measured from a stored answer's own spot, and not from its cell's center" {
+  with_rides(() => {
+    // The center is at 316, and 100 m is just under 900.
+    write_file("places.cache", cache_header + stored_row(0, Clock.now(), "A"))
+    _ = label_ride([600, 950, -850, 600], "--cache places.cache --offline --bridge 2")
+    expect labels_in() == ["A", "no_answer", "A", "A"]
+  })
+}
+
+test "a stored answer only bridges a point if it was young enough at that point" {
+  with_rides(() => {
+    // At one request an hour, the gap's lookup fails after one hour and the log ends after two. The
+    // row after the gap is too far away to bridge it.
+    (age, label) = each((0m, "A"), (45m, "no_answer"))
+    now = Clock.now()
+    write_file(
+      "places.cache",
+      cache_header + stored_row(0, now - age, "A") + stored_row(5000, now, "A"),
+    )
+    Peers.failures[expected_place(700, 0)] = 404
+    options = "--cache places.cache --rate 1 --per 1h --cache-age 90m --bridge 1"
+    _ = label_ride([600, 700, 5000, 9000], options)
+    expect labels_in() == ["A", label, "A", expected_place(9000, 0)]
+  })
+}
+
+test "an answer that expires in a gap doesn't bridge it, whichever way the date jumps" {
+  with_rides(() => {
+    (jump, age) = each((2h, "2h"), (-2h, "59m"))
+    write_file("ride.csv", "lat,lon\n0,0\n0.0007,0\n0.005,0\n")
+    Peers.failures[expected_place(700, 0)] = 404
+
+    // The far end of the gap has the same place, freshly looked up.
+    place = expected_place(5000, 0)
+    write_file("places.cache", cache_header + stored_row(0, Clock.now(), place))
+    options = "--rate 1 --per 1h --cache-age {age} --bridge 1"
+    run = scenarios.start_command(cached("{options} ride.csv"))
+    _ = tasks.sleep(1m)
+    scenarios.move_clock(jump)
+    expect run.wait_for_exit(3h) == 1 and labels_in() == [place, "no_answer", place]
+  })
+}
+
+// Everything that a run shows or leaves behind, apart from the times.
+data Traces { run: CommandResult, labels: List<Text>, asked: List<Text>, stored: List<List<Text>> }
+
+// Labels a ride from a cache that has only the cell at 0,0.
+fn traces_of(latitudes: [Int], options: Str) -> Traces {
+  io.remove("labeled/ride.csv")
+  write_file("places.cache", cache_header + stored_row(0, Clock.now(), "A"))
+  Peers.asked = []
+  run = label_ride(latitudes, "--cache places.cache {options}")
+  stored = stored_rows().map(row => row[..3] + row[4..])
+  Traces { run, labels: labels_in(), asked: Peers.asked, stored }
+}
+
+test "bridging changes only no_answer, and neither what's sent nor what's stored" (
+  ride: [Nearby; 12],
+  failing_cells: [Bool; 4],
+  max_cells: FewCells,
+  max_rows: FewCells,
+) {
+  with_rides(() => {
+    for i, is_failing in failing_cells {
+      if is_failing { Peers.failures[expected_place((i - 2) * 633, 0)] = 404 }
+    }
+
+    latitudes = ride.map(latitude => Int(latitude))
+    plain = traces_of(latitudes, "--cache-cells {max_cells}")
+    bridged = traces_of(latitudes, "--cache-cells {max_cells} --bridge {max_rows}")
+    expect bridged.asked == plain.asked and bridged.stored == plain.stored
+    expect bridged.run.stderr == plain.run.stderr
+
+    var changed = 0
+    for i, label in bridged.labels {
+      if label == plain.labels[i] { continue }
+      changed += 1
+      spot = if label == "A" { 0.0 } else { label.cut(' ').0.to_float() else panic("it's a spot") }
+      expect plain.labels[i] == "no_answer"
+      expect (F64(latitudes[i]) / 1e6 - spot).abs() * 110_574.0 <= 100.0
+    }
+
+    left = bridged.labels.count(label => label == "no_answer")
+    tally = "{ride.size - left} labeled, {left} unresolved"
+    counts = plain.run.stdout.lines()[2..].join("\n")
+    expect bridged.run.stdout == "ride.csv: {tally}\nTotal: {tally}\n{counts}\nBridged: {changed}\n"
+    expect bridged.run.exit_code == if left == 0 { 0 } else { 1 }
+  })
+}
+
+test "a gap that a run gave up in is bridged" {
+  with_rides(() => {
+    set_peer("nominatim", :down)
+    bridged = traces_of([-1200, 1200, -100, 0, 700, 0], "--bridge 1")
+    expect bridged.labels[3..] == ["A", "A", "A"] and bridged.run.stderr.ends_with(giving_up)
   })
 }
