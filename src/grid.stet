@@ -79,7 +79,7 @@ pub fn Cell.center(self) -> Position {
 // Returns true if `spot` is no further from `point` than `tolerance`, in whichever cells they are.
 pub fn is_near(point: Position, spot: Position, tolerance: Tolerance) -> Bool {
   claim never panics
-  claim result == (squared_distance(point, spot) <= square(tolerance * 1_000_000))
+  claim result == is_no_further(point, spot, tolerance)
 
   crosses_equator = (point.latitude < 0) != (spot.latitude < 0)
   widest_at = if crosses_equator { 0 } else { min(point.latitude.abs(), spot.latitude.abs()) }
@@ -118,6 +118,11 @@ pub spec fn is_within(point: Position, other: Position, tolerance: Tolerance) ->
   north = (point.latitude - other.latitude).abs() * latitude_length
   east = (point.longitude - other.longitude).abs() * longitude_lengths[nearer_equator / one_degree]
   square(north) + square(east) <= square(tolerance * 1_000_000)
+}
+
+// The same for positions that may be on either side of the equator or the date line.
+pub spec fn is_no_further(point: Position, spot: Position, tolerance: Tolerance) -> Bool {
+  squared_distance(point, spot) <= square(tolerance * 1_000_000)
 }
 
 // The square of the distance in micrometers from `spot` to the furthest point that's rounded down

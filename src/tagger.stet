@@ -45,9 +45,7 @@ pub unique type Tagger {
   // Whatever is cached for a cell came from a lookup inside that cell, or from a row for a spot
   // there.
   claim every cell: grid.Cell {
-    if lru.value_of(@cache, cell) is some(known) {
-      cell.contains(known.spot) and is_recorded(known, @lookups, @rows)
-    }
+    if lru.value_of(@cache, cell) is some(known) { is_known_in(cell, known, @lookups, @rows) }
   }
 
   // Only the rows of the file's own server are used.
@@ -203,14 +201,16 @@ fn Tagger.label(edit self, position: Position?) -> Finding {
 
   point = position else return :bad_position
   cell = grid.cell_of(point, @tolerance)
-  if @reuse(cell, Clock.monotonic()) is some(known) { return finding_for(point, known) }
+  if @reuse(cell, Clock.monotonic()) is some(known) { return @finding_for(point, known) }
   if @is_offline or @opening_failures == max_opening_failures { return missed(point) }
 
   spot = cell.center()
   fresh = ask(edit @geocoder, spot)
   lookup = Lookup { spot, label: fresh }
+  proof stays_known(@lookups, @rows, lookup)
   @lookups = proof_only(@lookups + [lookup])
   proof grid.center_is_in_the_cell(point, @tolerance)
+  prove is_known_in(cell, lookup, @lookups, @rows)
 
   if fresh.is_answer() { @has_answered = true }
   if not @has_answered { @opening_failures += 1 }
@@ -219,10 +219,16 @@ fn Tagger.label(edit self, position: Position?) -> Finding {
   age = if fresh.is_answer() { @max_age } else { failure_age }
   _ = @cache.put(cell, lookup, weight: 0, expires: Clock.monotonic() + age)
   if fresh.is_answer() and edit @file is some(file) { file.add(spot, fresh) }
-  finding_for(point, lookup)
+  @finding_for(point, lookup)
 }
 
-fn finding_for(point: Position, take lookup: Lookup) -> Finding {
+fn Tagger.finding_for(self, point: Position, take lookup: Lookup) -> Finding {
+  proved require is_known_in(grid.cell_of(point, @tolerance), lookup, @lookups, @rows)
+
+  claim result.label() == lookup.label
+  claim if lookup.label.is_answer() { result == :answered(lookup) }
+  claim @is_right_finding(point, result)
+
   if lookup.label.is_answer() { :answered(lookup) } else { missed(point) }
 }
 
@@ -238,6 +244,10 @@ fn Tagger.reuse(edit self, cell: grid.Cell, now: MonotonicTime) -> Lookup? {
       and result == if date - stored.answered < @max_age { known } else { none }
   } else {
     result == lru.live_value_of(old @cache, cell, now)
+  }
+
+  claim if result is some(known) {
+    lru.value_of(@cache, cell) == known and is_known_in(cell, known, @lookups, @rows)
   }
 
   // Whatever is counted as reused is this server's answer for a spot in the cell, and young enough.
@@ -287,11 +297,33 @@ pub spec fn Tagger.is_right_finding(self, position: Position?, found: Finding) -
   }
 }
 
+spec fn is_known_in(cell: grid.Cell, known: Lookup, lookups: [Lookup], rows: [Row]) -> Bool {
+  opaque
+  cell.contains(known.spot)
+    and known.label is not :unresolved(:bad_position)
+    and is_recorded(known, lookups, rows)
+}
+
 spec fn is_recorded(known: Lookup, lookups: [Lookup], rows: [Row]) -> Bool {
   stored = known.stored else return lookups.has(known)
   any row in rows {
     row.spot == known.spot and row.answer == known.label and row.answered == stored.answered
   }
+}
+
+// The server gave `label`, in this run or in a usable row, for a spot that's near `point`.
+pub spec fn Tagger.was_told_near(
+  self,
+  point: Position,
+  label: Label,
+  tolerance: Tolerance,
+) -> Bool {
+  (any lookup in @lookups {
+    lookup.label == label and grid.is_no_further(point, lookup.spot, tolerance)
+  })
+    or any row in @rows {
+      row.answer == label and grid.is_no_further(point, row.spot, tolerance)
+    }
 }
 
 spec fn Tagger.asks_nothing(self) -> Bool { @is_offline or starts_with_three_failures(@lookups) }
@@ -306,6 +338,12 @@ spec fn was_looked_up_in(cell: grid.Cell, label: Label, lookups: [Lookup]) -> Bo
 
 spec fn starts_with_three_failures(lookups: [Lookup]) -> Bool {
   lookups.size >= 3 and every i in 0..3 { lookups[i].label is :unresolved(:no_answer) }
+}
+
+proof fn stays_known(lookups: [Lookup], rows: [Row], next: Lookup) {
+  claim every cell: grid.Cell, known: Lookup {
+    if is_known_in(cell, known, lookups, rows) { is_known_in(cell, known, lookups + [next], rows) }
+  }
 }
 
 // No label was looked up further from its point than the tolerance.
