@@ -179,3 +179,36 @@ for cache in ["pipe", "hard.cache", "to_log.cache", "to_output.cache", "to_new/g
     assert cache == "pipe" or "is the same file as" in refused.stderr, (cache, refused)
     assert os.listdir("new") == [], cache
 check_labels("gulf.csv", tolerance=100)
+
+
+# ## Bridging
+def check_bridging(name, tolerance):
+    """Labels a ride offline, from a cache that lacks a third of its cells and gives the rest one place."""
+    spots = [label.split(", ") for label in check_labels(name, tolerance)]
+    known = {spot for i, spot in enumerate(dict.fromkeys(map(tuple, spots))) if i % 9 < 6}
+    rows = "".join(f'{os.environ["URL"]},{north},{east},{answered},Ring Road\n' for north, east in known)
+    pathlib.Path("ring.cache").write_text("server,lat,lon,time,place\n" + rows)
+    run = run_cached("ring.cache", "--out", "bridged", "--tolerance", str(tolerance), "--offline", "--bridge", "600000", name)
+    with open(f"bridged/{name}") as log:
+        points = list(csv.reader(log))[1:]
+
+    labeled_rows = [i for i, spot in enumerate(spots) if tuple(spot) in known]
+    bridged = 0
+    for before, after in zip(labeled_rows, labeled_rows[1:]):
+        for _, latitude, longitude, place, unresolved in points[before + 1:after]:
+            distance = min(math.dist(in_space(latitude, longitude), in_space(*spots[i])) for i in (before, after))
+            if place:
+                assert (place, unresolved) == ("Ring Road", "") and distance <= tolerance, (name, latitude, longitude)
+                bridged += 1
+            else:
+                # Beside a pole, the table of lengths rounds up by much more.
+                is_far = distance > 0.96 * tolerance or abs(float(latitude)) > 89
+                assert unresolved == "no_answer" and is_far, (name, latitude, longitude)
+    assert sum(point[3] != "" for point in points) == len(labeled_rows) + bridged
+    assert run.stdout.endswith(f"Cache: {len(labeled_rows)} reused, 0 added\nBridged: {bridged}\n"), run
+    return bridged
+
+
+for name in rides:
+    assert check_bridging(name, tolerance=100) > 0, name
+assert check_bridging("long.csv", tolerance=10) > 0
