@@ -44,8 +44,14 @@ fn fill_gaps(edit labels: List<Label>, findings: [Finding], limits: Limits) {
   for end, found in findings {
     invariant labels.size == findings.size and 0 <= start <= end
     invariant start == 0 or findings[start - 1] is not :missed(_)
+
+    // The gap that's open begins at `start`.
     invariant every i in start..end { findings[i] is :missed(_) }
+
+    // The gaps before it are done.
     invariant is_bridged_up_to(end, labels, findings, limits)
+
+    // Nothing else has changed.
     invariant has_only_bridges(labels, findings, limits)
 
     if found is :missed(_) { continue }
