@@ -91,7 +91,7 @@
 - If the cache is moved, replaced or added to during a run, the next answer can't be stored. The log
   that was being labeled then isn't saved.
 - Bridging measures from the spot that was really asked about, which for a stored answer needn't be
-  its cell's center. Distances are rounded up as a cell's are, by up to 3% as far as 60° from the
+  its cell's center. Distances are rounded up as a cell's are, by up to about 3% within 60° of the
   equator and by more beyond, so a point that's barely within the tolerance may stay `no_answer`.
 - A gap's length counts all of its rows, including any that are too far away to be bridged.
 - A `--bridge` that doesn't fit in 64 bits is refused, like any other option's number.
