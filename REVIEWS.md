@@ -40,3 +40,52 @@ Each of these was seen, and is as README.md or NOTES.md describes. The worst com
 Two small things: an answer from the same run can bridge a point however old it is, as one did after
 12 s with `--cache-age 1s`. And at `--tolerance 1`, a point 0.90 m from an answer wasn't bridged, so
 NOTES.md's "about 3%" leaves out the rounding to a microdegree.
+
+## 2027-01-07, a second look
+**No bug found.** This looked where the review above didn't, on the built program and a stand-in server:
+- 3,446 runs with a disk error, a kill or Ctrl-C injected at one file system call, taking each call in
+  turn. No original or earlier row changed, no log was half written or newly exposed, at most one
+  answer was lost, and the next run finished the job.
+- 500 histories of six runs, with a changing server, `--cache-cells`, `--cache-age` and `--offline`,
+  and odd text in cells and places. Labels, kept logs, reports and exit codes matched a separate
+  model, in the release build too.
+- HTTPS with good and bad certificates, IPv6, proxy variables, a path or query in `--server`, and
+  chunked, dripping and endless replies.
+- Pipes as logs, closed and full outputs, limits on files, umasks, ACLs, and a run suspended for 35 s.
+- 40,000 lookups in 35 s, and 200,000 columns and a cell of 80 MB in under a second each.
+
+Still not tried: a real Nominatim, a real power cut, or a user other than root.
+
+### For the owner to decide
+Each of these was seen, and none clearly breaks a rule as README.md and NOTES.md give it. The worst
+come first.
+1. **Places that are filled in by hand are wiped without a word.** A run that gets answers replaces
+   them. Even an `--offline` run with an empty cache wiped one whose `no_answer` had been left beside
+   it, and one whose `51.5` had been saved again as `51.50`.
+2. **With `--cache`, three cells that always fail can block every new ride.** The server gave 400 for
+   three cells of old.csv, and answered all others. Once the rest of old.csv was cached, each run on
+   `old.csv new.csv` gave up on the server, and left new.csv all `no_answer`. Without `--cache`,
+   new.csv was fully labeled.
+3. **Two logs joined into one file can get wrong labels.** After `lat,lon` and its rows came `lon,lat`
+   and `-0.1,51.5`. The second header was marked `bad_position`, and that London point was looked up
+   in the Indian Ocean, with exit 0.
+4. **Two runs into one `--out` can lose labels.** An offline run's save was held up for 2 s, while
+   another run labeled the same ride in full. The first then replaced that with all `no_answer`.
+5. **A dying server can cost 12 s a point, and not just a cell** (limit 8 above). With six failing
+   cells, each failure is forgotten before the next lap. Three laps, of 18 points in all, took 54
+   requests and 210 s.
+6. **A Retry-After that's a date goes by this machine's clock,** though the reply's `Date` shows the
+   server's. A server that was a minute slow asked for 30 s, got seven more requests in that time,
+   and two cells were left `no_answer`. One that was an hour fast asked for 10 s, and the run began a
+   wait of 3,610 s.
+7. **The gaps in privacy that NOTES.md names are real.** A 0644 ride whose ACL shuts out one user got a
+   0644 copy with no ACL. A handle that was opened on a public cache read the rows that were added
+   later. And root added rows to another user's cache, which stayed that user's.
+
+Three small things:
+- A copy of out/main by itself stops with exit 101, even for `http://`. It needs the stet-tls file
+  beside it, which the build says and README.md doesn't.
+- An output that's a link to another file inside `--out` stops the run with exit 3, but only after
+  that log's requests. A link that leads out is refused before any.
+- If a place has a line break, a power cut that loses the start of its row can leave a cache that's
+  refused until it's mended. This was seen on files that were made by hand to look that way.
