@@ -1,12 +1,7 @@
 # Notes
 
 ## Open questions
-- **May `--bridge` give a point a place from further away than the tolerance, or from an expired
-  answer?** The ticket bridges any short gap with one place on both sides, but a short gap can go far
-  from that road. That would break rules 2 and 10, which the ticket doesn't name, so they win. A
-  point is only bridged if the answer for the row before or after its gap was looked up within the
-  tolerance of it and, if that's a stored answer, was still young enough at that point. The gap's
-  other points are still bridged. To bridge regardless, those two rules need an exception.
+None.
 
 ## Rules that must always hold
 1. A point always falls in the same cell, and that cell contains it.
