@@ -14,11 +14,13 @@ import ./position { degrees_text }
 with scenarios
 
 // It names each place after the spot that it was asked about, and knows of nothing beyond 80°
-// south. It fails with a status for each spot in `failures`, and ends each name with `edition`.
+// south or at a spot in `unknown`. It fails with a status for each spot in `failures`, and ends
+// each name with `edition`.
 shared type Nominatim {
   arrivals: List<Moment> = [],
   asked: List<Text> = [],
   failures: Map<Text, Int> = Map(),
+  unknown: Set<Text> = Set(),
   edition: Text = "",
 }
 
@@ -31,7 +33,7 @@ Nominatim is Peers {
     spot = "{latitude} {longitude}"
     @asked.push(spot)
     if @failures.get(spot) is some(status) { return FakeResponse { status } }
-    if latitude.to_float() is some(degrees) and degrees < -80.0 {
+    if @unknown.has(spot) or (latitude.to_float() is some(degrees) and degrees < -80.0) {
       return FakeResponse { body: `{"error":"Unable to geocode"}` }
     }
 
@@ -522,6 +524,92 @@ test "even in an outage, a labeled log is replaced if the ride has changed or it
       Requests: 3 sent, 0 saved
 
       """
+  })
+}
+
+test "a server that knows nothing doesn't wipe the labels of an earlier run" {
+  with_rides(() => {
+    write_file("labeled/monday.csv", labeled_monday)
+    Peers.unknown.extend(["51.507526 -0.127386", "51.508159 -0.127386"])
+    expect run_command(cached("rides/monday.csv")) == CommandResult {
+      exit_code: 1,
+      stdout: """
+        rides/monday.csv: kept the earlier labeled log
+        Total: 0 labeled, 0 unresolved
+        Requests: 2 sent, 1 saved
+        Cache: 0 reused, 2 added
+
+        """,
+    }
+
+    expect read_file("labeled/monday.csv") == labeled_monday
+    expect stored_rows().map(row => copy row[4]) == ["", ""]
+  })
+}
+
+const mall_and_camden = "time,lat,lon\n1,51.5,-0.1\n2,51.51,-0.1\n"
+
+// Returns a labeled copy of that ride. Each label is a place and a marker, as CSV.
+fn labeled_mall_and_camden(first: Str, second: Str) -> Text {
+  "time,lat,lon,place,unresolved\n1,51.5,-0.1,{first}\n2,51.51,-0.1,{second}\n"
+}
+
+test "stored no_place answers don't wipe them either, even if they leave no more no_answer rows" {
+  with_rides(() => {
+    (second, mall_row, options, reused) = each(
+      ("Camden,", ticket_row("51.499930", ""), "", 2),
+      (",no_answer", Text(""), "--offline", 1),
+    )
+    earlier = labeled_mall_and_camden("\"{the_mall}\",", second)
+    write_file("monday.csv", mall_and_camden)
+    write_file("labeled/monday.csv", earlier)
+    write_file("places.cache", cache_header + mall_row + ticket_row("51.510058", ""))
+    expect run_command(cached("--cache-age 438000h {options} monday.csv")) == CommandResult {
+      exit_code: 1,
+      stdout: "monday.csv: kept the earlier labeled log\nTotal: 0 labeled, 0 unresolved\n"
+        + "Requests: 0 sent, {reused} saved\nCache: {reused} reused, 0 added\n",
+    }
+
+    expect read_file("labeled/monday.csv") == earlier
+  })
+}
+
+test "a server that knows part of a ride replaces its labels" {
+  with_rides(() => {
+    write_file("monday.csv", mall_and_camden)
+    write_file("labeled/monday.csv", labeled_mall_and_camden("\"{the_mall}\",", "Camden,"))
+    write_mall_cache(ticket_row("51.510058", ""))
+    expect run_command(cached("--cache-age 438000h monday.csv"))
+      == CommandResult { stdout: monday_report("1 labeled, 1 unresolved", "0 sent, 2 saved", 2) }
+
+    expect labels_in("labeled/monday.csv") == [the_mall, "no_place"]
+  })
+}
+
+test "no_place replaces a labeled log that has no place, or whose ride has changed" {
+  with_rides(() => {
+    labeled = labeled_mall_and_camden("\"{the_mall}\",", "Camden,")
+    write_file("ferry.csv", mall_and_camden)
+    write_file("labeled/ferry.csv", labeled_mall_and_camden(",no_place", ",no_answer"))
+    write_file("changed.csv", mall_and_camden)
+    write_file("labeled/changed.csv", labeled.replace("\n2,", "\n3,"))
+    write_file(
+      "places.cache",
+      cache_header + ticket_row("51.499930", "") + ticket_row("51.510058", ""),
+    )
+    expect run_command(cached("--cache-age 438000h ferry.csv changed.csv")) == CommandResult {
+      stdout: """
+        ferry.csv: 0 labeled, 2 unresolved
+        changed.csv: 0 labeled, 2 unresolved
+        Total: 0 labeled, 4 unresolved
+        Requests: 0 sent, 4 saved
+        Cache: 4 reused, 0 added
+
+        """,
+    }
+
+    expect labels_in("labeled/ferry.csv") == ["no_place", "no_place"]
+    expect labels_in("labeled/changed.csv") == ["no_place", "no_place"]
   })
 }
 
