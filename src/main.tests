@@ -613,41 +613,60 @@ test "no_place replaces a labeled log that has no place, or whose ride has chang
   })
 }
 
+// What the server has for one cell.
+type Knowledge = a_place | nothing | a_failure
+
 // A run over a ride that has two points in its first cell and one in each of two more. Two runs
 // have the same ride if they agree on `is_edited`.
-data Rerun { is_edited: Bool, failing_cells: [Bool; 3] }
+data Rerun { is_edited: Bool, cells: [Knowledge; 3] }
 
-test "over any runs, a ride's labeled log is the latest with the fewest no_answer rows" (
+test "over any runs, a ride's labeled log is the latest, unless that loses answers or every place" (
   reruns: [Rerun; 5],
 ) {
   with_rides(() => {
-    var best = "", fewest = 0
+    var best = "", fewest = 0, had_place = false
     for i, rerun in reruns {
       Peers.edition = " of run {i}"
       Peers.failures = Map()
-      var ride = "time,lat,lon\n", fresh = "time,lat,lon,place,unresolved\n", unanswered = 0
+      Peers.unknown = Set()
+      var ride = "time,lat,lon\n", fresh = "time,lat,lon,place,unresolved\n"
+      var places = 0, unanswered = 0
       for time, cell in [0, 0, 1, 2] {
         row = "{if rerun.is_edited { time * 2 } else { time }},{degrees_text(cell * 1000)},0"
         place = expected_place(cell * 1000, 0)
         ride.add("{row}\n")
-        if rerun.failing_cells[cell] {
-          Peers.failures[place] = 503
-          fresh.add("{row},,no_answer\n")
-          unanswered += 1
-        } else {
-          fresh.add("{row},{place} of run {i},\n")
+        match rerun.cells[cell] {
+          :a_place => {
+            fresh.add("{row},{place} of run {i},\n")
+            places += 1
+          }
+          :nothing => {
+            Peers.unknown.add(place)
+            fresh.add("{row},,no_place\n")
+          }
+          :a_failure => {
+            Peers.failures[place] = 503
+            fresh.add("{row},,no_answer\n")
+            unanswered += 1
+          }
         }
       }
 
-      is_kept = i > 0 and reruns[i - 1].is_edited == rerun.is_edited and fewest < unanswered
-      if not is_kept { (best, fewest) = (fresh, unanswered) }
-
       write_file("ride.csv", ride)
       run = run_command(command("ride.csv"))
-      expect read_file("labeled/ride.csv") == best
-      expect run.exit_code == if unanswered == 0 { 0 } else { 1 }
 
-      tally = if is_kept { "0 labeled, 0" } else { "{4 - unanswered} labeled, {unanswered}" }
+      // Whatever else decides which log stays, an unchanged ride never loses its last place.
+      is_unchanged = i > 0 and reruns[i - 1].is_edited == rerun.is_edited
+      has_place = labels_in().any(label => label.contains(" of run "))
+      if is_unchanged and had_place { expect has_place }
+
+      is_kept = is_unchanged and (fewest < unanswered or (had_place and places == 0))
+      if not is_kept { (best, fewest) = (fresh, unanswered) }
+      had_place = has_place
+      expect read_file("labeled/ride.csv") == best
+      expect run.exit_code == if unanswered == 0 and not is_kept { 0 } else { 1 }
+
+      tally = if is_kept { "0 labeled, 0" } else { "{places} labeled, {4 - places}" }
       line = if is_kept { "kept the earlier labeled log" } else { "{tally} unresolved" }
       expect run.stdout.starts_with("ride.csv: {line}\nTotal: {tally} unresolved\n")
     }
