@@ -27,6 +27,7 @@ None.
     limits are someone who opened the file while it was still public, and root using another's file.
 12. Bridging only ever changes a point that would have been `no_answer`.
 13. Bridging never changes what's sent to the server, or what's stored in the cache.
+14. A labeled log that has a place is never replaced by one of the same, unchanged ride that has none.
 
 ## Other rules
 - Requests go one at a time. The gap of `--per` divided by `--rate` is counted from the end of the
@@ -58,7 +59,8 @@ None.
 - A labeled log has its original's file name, and replaces an earlier labeled log of that name in
   `--out`, unless that's kept as README.md says. Two logs with the same file name are refused.
 - The earlier labeled log is compared cell by cell, so its quoting and line ends don't matter. One
-  that isn't valid CSV, or has a row of the wrong length, is replaced.
+  that isn't valid CSV, or has a row of the wrong length, is replaced. It has a place if any `place`
+  cell isn't blank, whatever marker is beside it.
 - A file whose header doesn't end in `place,unresolved` may be an original, so it's never replaced.
   One that's in the way refuses the run, or stops it at that log if it turns up later.
 - A ride is private if its mode lacks any of the three read bits, or can't be found out, either when

@@ -79,8 +79,9 @@ fn read_replaceable(output: Path) -> List<u8>? {
 // Returns the file's device and inode, or none if there's no such file.
 fn identity(path: Path) -> (Int, Int)? { io.stat(path).map(stat => (stat.device, stat.inode)) }
 
-// Returns true unless a log couldn't be read or some point is left with `no_answer`. It stops at
-// the first log or answer that can't be saved, since the requests for the rest would be wasted too.
+// Returns true unless a log couldn't be read, an earlier one was kept or some point is left with
+// `no_answer`. It stops at the first log or answer that can't be saved, since the requests for the
+// rest would be wasted too.
 pub fn run(jobs: [Job], edit tagger: Tagger, bridging: bridge.Limits?) -> Bool {
   claim never uses files except [files.read, save, CacheFile.add]
 
@@ -120,6 +121,7 @@ pub fn run(jobs: [Job], edit tagger: Tagger, bridging: bridge.Limits?) -> Bool {
 
   // A run isn't called complete if a log wasn't saved, or if a point is left with no answer.
   claim if succeeds and result { save.calls.size == jobs.size and save never failed }
+  claim if succeeds and result { RideLog.is_better_labeled_in never returned true }
   claim if succeeds and result {
     every job in jobs {
       any save(path, _, _) returned _ { identical(path, job.output) }
@@ -136,6 +138,7 @@ pub fn run(jobs: [Job], edit tagger: Tagger, bridging: bridge.Limits?) -> Bool {
   // Nothing else makes it incomplete.
   claim if succeeds and not result {
     read_log returned none
+      or RideLog.is_better_labeled_in returned true
       or any bridge.labels(_, _) returned labels { labels.has(:unresolved(:no_answer)) }
   }
 
@@ -159,6 +162,7 @@ pub fn run(jobs: [Job], edit tagger: Tagger, bridging: bridge.Limits?) -> Bool {
     if read_replaceable(job.output) is some(earlier) and log.is_better_labeled_in(earlier, labels) {
       if privately and mode_of(job.output) != 0o600 { save(job.output, earlier, privately) }
       Console.line("{shown(job.input)}: kept the earlier labeled log")
+      is_complete = false
       continue
     }
 

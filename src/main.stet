@@ -90,7 +90,7 @@ fn open_cache(options: Options, jobs: [batch.Job]) -> (CacheFile, List<Row>)? {
   cache_file.open(path, options.server.text(), others)
 }
 
-// Returns true if every log was read and no point is left with `no_answer`.
+// Returns true if every log was read and saved, and no point is left with `no_answer`.
 fn run(
   options: Options,
   site: web.Site,

@@ -80,17 +80,32 @@ pub fn is_labeled(file: [u8]) -> Bool {
   has_header and reader.row.last_items(label_columns.size) == label_columns
 }
 
-// Returns true if `file` is a labeled copy of this very log, with fewer `no_answer` than `labels`.
+// Returns true if `file` is a labeled copy of this very log that has fewer `no_answer` than
+// `labels`, or has a place when they have none.
 pub fn RideLog.is_better_labeled_in(self, file: [u8], labels: [Label]) -> Bool {
-  // A run that got every answer always replaces the file.
-  claim if result { labels.has(:unresolved(:no_answer)) }
+  // A run that got every answer, and any place, always replaces the file.
+  claim if result {
+    labels.has(:unresolved(:no_answer)) or labels.all(label => label is :unresolved(_))
+  }
+
+  // A copy that has a place is never worse than labels that have none.
+  claim if @summarize(file) is some(earlier) and earlier.has_place {
+    result or any label in labels { label is :place(_) }
+  }
 
   unanswered = labels.count(label => label is :unresolved(:no_answer))
-  unanswered > 0 and @unanswered_in(file) is some(earlier) and earlier < unanswered
+  has_place = labels.any(label => label is :place(_))
+  if unanswered == 0 and has_place { return false }
+
+  earlier = @summarize(file) else return false
+  earlier.unanswered < unanswered or (earlier.has_place and not has_place)
 }
 
-// Counts the `no_answer` rows of a labeled copy of this log. Returns none for any other file.
-fn RideLog.unanswered_in(self, file: [u8]) -> Int? {
+// `unanswered` counts a labeled log's `no_answer` rows.
+data Summary { unanswered: Size, has_place: Bool }
+
+// Returns none unless `file` is a labeled copy of this log.
+fn RideLog.summarize(self, file: [u8]) -> Summary? {
   table = csv.rows(file.utf8_lossy(), ',') catch _ { return none }
   if table.size != @points.size + 1 or table[0] != @columns + label_columns { return none }
 
@@ -99,7 +114,10 @@ fn RideLog.unanswered_in(self, file: [u8]) -> Int? {
     if row.size != table[0].size or row[..@columns.size] != @points[i].cells { return none }
   }
 
-  rows.count(row => row.last() == Reason.no_answer.name)
+  Summary {
+    unanswered: rows.count(row => row.last() == Reason.no_answer.name),
+    has_place: rows.any(row => not row[@columns.size].is_blank()),
+  }
 }
 
 // Returns the log as CSV, with each point's label at the end of its row.

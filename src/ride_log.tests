@@ -174,6 +174,23 @@ test "an earlier copy is better by its cells, however they're written" {
   expect parse("time,lat,lon\n1,2,3\n4,5,6\n").is_better_labeled_in(earlier, outage)
 }
 
+test "a copy is better than labels with no place exactly if one of its place cells is filled in" {
+  (label, is_place) = each(
+    ("A,", true),
+    ("no_place,", true),
+    ("Filled in by hand,no_answer", true),
+    (",no_place", false),
+    (" ,no_place", false),
+    (",bad_position", false),
+    (",A", false),
+  )
+  earlier = "time,lat,lon,place,unresolved\n1,2,3,,no_answer\n4,5,6,{label}\n"
+  log = parse("time,lat,lon\n1,2,3\n4,5,6\n")
+  first = Label.unresolved(each(Reason.all))
+  expect log.is_better_labeled_in(earlier.bytes, [first, :unresolved(:no_place)]) == is_place
+  expect not log.is_better_labeled_in(earlier.bytes, [first, :place("B")])
+}
+
 test "a copy of another ride is never better, and nor is a damaged one" {
   earlier = each(
     "Time,lat,lon,place,unresolved\n1,2,3,A,\n4,5,6,B,\n",
