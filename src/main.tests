@@ -673,6 +673,29 @@ test "over any runs, a ride's labeled log is the latest, unless that loses answe
   })
 }
 
+test "a run that finds no place doesn't wipe the labels that another saves just before it" {
+  with_rides(() => {
+    write_file("places.cache", cache_header)
+    operation = each(1..=80)
+    (offline, online) = sim.pause_at_file_operation(
+      operation,
+      1m,
+      () => run_command(cached("--offline rides/monday.csv")),
+      _ => {
+        run = scenarios.start_command(command("rides/monday.csv"))
+        _ = run.wait_for_exit(10s)
+        run
+      },
+    )
+
+    if operation == 80 { expect online is none }  // So no operation was left out.
+    expect offline.exit_code == 1
+    if online is some(run) {
+      expect run.wait_for_exit(1m) == 0 and read_file("labeled/monday.csv") == labeled_monday
+    }
+  })
+}
+
 // ## A server that never answers
 
 const giving_up = "geotag: giving up on the server\n"
