@@ -33,6 +33,9 @@ None.
 - Requests go one at a time. The gap of `--per` divided by `--rate` is counted from the end of the
   last request, or the start of the run, so a slow server gets less than its full rate.
 - Runs at the same time don't share the rate. Split it between them.
+- Runs that share an `--out` take turns to compare and save a log, by locking that folder, and wait
+  for as long as that takes. If it can't be locked, they go ahead, and rules 7 and 14 may not hold
+  between them. On a network disk, the lock may only keep out runs on the same machine.
 - A request times out after 30 s. If it fails in a way that may pass, such as a timeout, a 429, a 5xx
   or a reply that may have been cut off, it's tried three times in all. The failures are followed by
   waits of 2, 4 and 6 s. Redirects aren't followed.

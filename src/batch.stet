@@ -82,8 +82,8 @@ fn identity(path: Path) -> (Int, Int)? { io.stat(path).map(stat => (stat.device,
 // Returns true unless a log couldn't be read, an earlier one was kept or some point is left with
 // `no_answer`. It stops at the first log or answer that can't be saved, since the requests for the
 // rest would be wasted too.
-pub fn run(jobs: [Job], edit tagger: Tagger, bridging: bridge.Limits?) -> Bool {
-  claim never uses files except [files.read, save, CacheFile.add]
+pub fn run(jobs: [Job], folder: Path, edit tagger: Tagger, bridging: bridge.Limits?) -> Bool {
+  claim never uses files except [files.read, io.lock, save, CacheFile.add]
 
   // What's saved for a job is its own log, with the labels that were made for that log's points.
   // But an earlier labeled log that's better stays as it is, byte for byte.
@@ -155,6 +155,9 @@ pub fn run(jobs: [Job], edit tagger: Tagger, bridging: bridge.Limits?) -> Bool {
     labels = bridge.labels(findings, bridging)
     if labels.has(:unresolved(:no_answer)) { is_complete = false }
 
+    // Otherwise another run could save better labels between the comparison and the save.
+    _turn = take_turn(folder)
+
     // The original may have been made private while it was being labeled.
     privately = was_private or is_private(job.input)
 
@@ -183,6 +186,12 @@ pub fn run(jobs: [Job], edit tagger: Tagger, bridging: bridge.Limits?) -> Bool {
 
   if bridging is not none { Console.line("Bridged: {bridged}") }
   is_complete
+}
+
+// Waits until no other run is saving in `folder`, and keeps them waiting until the result is
+// dropped. Returns none if the folder can't be locked, which needn't stop a save.
+fn take_turn(folder: Path) -> io.Lock? {
+  io.lock("{folder}/") catch io.Error { reason: :unsupported | :denied, .. } { none }
 }
 
 fn save(path: Path, contents: [u8], privately: Bool) {

@@ -23,6 +23,7 @@ claim never uses network except [Geocoder.send]
 claim never uses files except [
   files.read,
   io.make_folders,
+  io.lock,
   io.save,
   io.save_private,
   cache_file.open,
@@ -107,14 +108,14 @@ fn run(
       and is_offline == options.offline
   }
 
-  claim before batch.run(_, _, bridging) {
+  claim before batch.run(_, _, _, bridging) {
     bridging?.max_rows == options.bridge
       and if bridging is some(limits) {
         limits.tolerance == options.tolerance and limits.max_age == options.cache_age
       }
   }
 
-  claim before batch.run(_, labeler, _) { (labeler.file is none) == (cache is none) }
+  claim before batch.run(_, _, labeler, _) { (labeler.file is none) == (cache is none) }
   claim if options.offline { web.Client.send never called }
 
   rate = Rate { requests: options.rate, per: options.per }
@@ -129,7 +130,7 @@ fn run(
 
   // The client is quiet because the tagger reports each cell that fails.
   with Http = client.new_pool(quiet: true), Pace = geocoder.new_pace(rate) {
-    batch.run(jobs, edit labeler, bridging)
+    batch.run(jobs, options.out.path(), edit labeler, bridging)
   }
 }
 

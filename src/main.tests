@@ -696,6 +696,23 @@ test "a run that finds no place doesn't wipe the labels that another saves just 
   })
 }
 
+test "logs are still saved in a folder that can't be locked" {
+  with_rides(() => {
+    io.make_folders("labeled")
+    if each(true, false) {
+      scenarios.main_host().edit_disk(disk => { disk.has_flock = false })
+    } else {
+      file_details.chmod("labeled", 0o300)
+    }
+
+    for _ in 0..2 {
+      expect run_command(command("rides/monday.csv")).exit_code == 0
+    }
+
+    expect read_file("labeled/monday.csv") == labeled_monday
+  })
+}
+
 // ## A server that never answers
 
 const giving_up = "geotag: giving up on the server\n"
