@@ -806,6 +806,15 @@ test "a private ride's labeled copy is private" {
   })
 }
 
+test "a ride that's only private by its folder gets a private copy" {
+  with_rides(() => {
+    file_details.chmod("rides", 0o700)
+    expect run_command(command("rides/monday.csv")).exit_code == 0
+    expect mode_of("rides/monday.csv") == 0o644 and mode_of("labeled") == 0o755
+    expect mode_of("labeled/monday.csv") == 0o600
+  })
+}
+
 test "a copy is private unless everyone may read its original, whether it's new, replaced or kept" {
   with_rides(() => {
     // As root, the run can read a log that its owner may not.
