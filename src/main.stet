@@ -4,6 +4,7 @@
 // Writes a copy of each ride log, with every point labeled with the road or town that it's on.
 import cli
 import client
+import file_changes { Snapshot }
 import io
 import settings
 import web
@@ -19,19 +20,21 @@ import ./tagger { CacheAge, CacheSize, Tagger }
 claim never uses network except [Geocoder.send]
 
 // Apart from the cache, a file is only ever written by a whole, durable save, to an output that the
-// plan has accepted.
+// plan has accepted. If that creates the file, it's private.
 claim never uses files except [
   files.read,
   io.make_folders,
   io.lock,
-  io.save,
   io.save_private,
+  Snapshot.replace_if_unchanged,
   cache_file.open,
   CacheFile.add,
 ]
 
-claim before io.save(path, _, durable) {
-  durable and last batch.plan(_, _) returned jobs and jobs.any(job => identical(job.output, path))
+claim before Snapshot.replace_if_unchanged(_, path, _, mode) {
+  mode == 0o600
+    and last batch.plan(_, _) returned jobs
+    and jobs.any(job => identical(job.output, path))
 }
 
 claim before io.save_private(path, _) {

@@ -879,6 +879,39 @@ test "at no moment of the save can anyone else open a private ride's new copy" {
   })
 }
 
+test "at no moment can anyone else open a new copy, even if an earlier one goes during the save" {
+  with_rides(() => {
+    io.make_folders("labeled")
+    has_earlier = each(false, true)
+    if has_earlier { io.save_private("labeled/monday.csv", labeled_at_the_mall) }
+    operation = each(1..=80)
+    (run, exposed) = sim.pause_at_file_operation(
+      operation,
+      1m,
+      () => run_command(command("rides/monday.csv")),
+      _ => {
+        if read_file("labeled/monday.csv") == labeled_at_the_mall { io.remove("labeled/monday.csv") }
+        exposed_copies()
+      },
+    )
+
+    if operation == 80 { expect exposed is none }  // So no operation was left out.
+    if exposed is some(names) { expect names.is_empty() }
+    expect exposed_copies().is_empty()
+
+    // A save stops the run if the file that it's replacing goes.
+    if run.exit_code == 0 {
+      expect read_file("labeled/monday.csv") == labeled_monday
+    } else {
+      expect has_earlier and run.exit_code == 3 and read_file("labeled/monday.csv") is none
+    }
+  })
+}
+
+fn exposed_copies() -> List<Text> {
+  io.list_names("labeled").filter(name => mode_of("labeled/{name}") != 0o600)
+}
+
 // ## A cache file
 
 const cache_header = "server,lat,lon,time,place\n"
