@@ -17,8 +17,8 @@ None.
 6. My original logs are never changed, and a labeled log is never left half written.
 7. A failing server never leaves me with a labeled log of an unchanged ride that has more
    `no_answer` rows than the one I had.
-8. A private ride's labeled copy is saved private, and nobody else can read it at any moment of the
-   save.
+8. Nobody else can read a new labeled log, at any moment, until I share it. A private ride's copy is
+   saved private even over a shared one.
 9. However a run is killed, it loses at most the one answer that it was getting, and the next run can
    use the cache file.
 10. A stored answer only labels a point if the same server gave it, less than `--cache-age` ago, for
@@ -68,6 +68,8 @@ None.
   One that's in the way refuses the run, or stops it at that log if it turns up later.
 - A ride is private if its mode lacks any of the three read bits, or can't be found out, either when
   it's read or when its copy is saved. Links are followed. Folders' modes and ACLs aren't considered.
+- If another program changes or removes an earlier labeled log while it's being replaced, the run may
+  stop there with exit 3.
 - A kept copy of a private ride has its bytes saved again with mode 0600, unless it has that already.
 - Output lines end in LF, and blank lines and a byte-order mark are dropped. Cells aren't escaped
   for a spreadsheet.

@@ -1,5 +1,6 @@
 // Labels a list of log files, one after another, and reports on them.
 import csv
+import file_changes { Snapshot }
 import file_details
 import io
 import system
@@ -87,7 +88,7 @@ pub fn run(jobs: [Job], folder: Path, edit tagger: Tagger, bridging: bridge.Limi
 
   // What's saved for a job is its own log, with the labels that were made for that log's points.
   // But an earlier labeled log that's better stays as it is, byte for byte.
-  claim before save(path, contents, _) {
+  claim before save(path, contents, replaced, _) {
     last read_log(input) returned some(log)
       and jobs.any(job => identical(job, Job { input, output: path }))
       and last Tagger.label_all(_, points) returned findings
@@ -97,6 +98,7 @@ pub fn run(jobs: [Job], folder: Path, edit tagger: Tagger, bridging: bridge.Limi
       and limits == bridging
       and last read_replaceable(checked) returned earlier
       and identical(checked, path)
+      and replaced == earlier
       and if earlier is some(file) and log.is_better_labeled_in(file, labels) {
         contents == file
       } else {
@@ -105,14 +107,14 @@ pub fn run(jobs: [Job], folder: Path, edit tagger: Tagger, bridging: bridge.Limi
   }
 
   // Labeling can take hours, so what a save would replace is checked once that's over.
-  claim before save(path, _, _) {
+  claim before save(path, _, _, _) {
     after Tagger.label_all(_, _) returned _ {
       any read_replaceable(checked) returned _ { identical(checked, path) }
     }
   }
 
-  // A copy is saved private exactly when its own original was found to be.
-  claim before save(_, _, privately) {
+  // An earlier copy is made private exactly when its own original was found to be.
+  claim before save(_, _, _, privately) {
     last read_log(input) returned _
       and last is_private(checked) returned answer
       and identical(checked, input)
@@ -124,7 +126,7 @@ pub fn run(jobs: [Job], folder: Path, edit tagger: Tagger, bridging: bridge.Limi
   claim if succeeds and result { RideLog.is_better_labeled_in never returned true }
   claim if succeeds and result {
     every job in jobs {
-      any save(path, _, _) returned _ { identical(path, job.output) }
+      any save(path, _, _, _) returned _ { identical(path, job.output) }
     }
   }
 
@@ -162,14 +164,15 @@ pub fn run(jobs: [Job], folder: Path, edit tagger: Tagger, bridging: bridge.Limi
     privately = was_private or is_private(job.input)
 
     // The two are never mixed, since the earlier one's tolerance is unknown.
-    if read_replaceable(job.output) is some(earlier) and log.is_better_labeled_in(earlier, labels) {
-      if privately and mode_of(job.output) != 0o600 { save(job.output, earlier, privately) }
+    earlier = read_replaceable(job.output)
+    if earlier is some(file) and log.is_better_labeled_in(file, labels) {
+      if privately and mode_of(job.output) != 0o600 { save(job.output, file, earlier, privately) }
       Console.line("{shown(job.input)}: kept the earlier labeled log")
       is_complete = false
       continue
     }
 
-    save(job.output, log.labeled_text(labels), privately)
+    save(job.output, log.labeled_text(labels), earlier, privately)
 
     var tally = Tally {}
     tally.add(labels)
@@ -194,15 +197,27 @@ fn take_turn(folder: Path) -> io.Lock? {
   io.lock("{folder}/") catch io.Error { reason: :unsupported | :denied, .. } { none }
 }
 
-fn save(path: Path, contents: [u8], privately: Bool) {
-  claim before io.save(to, bytes, _) { not privately and identical(to, path) and bytes == contents }
+// A new copy is always private. One that replaces `earlier` keeps that file's mode, so that it can
+// be shared on purpose, unless it's saved `privately`.
+fn save(path: Path, contents: [u8], take earlier: List<u8>?, privately: Bool) {
   claim before io.save_private(to, bytes) {
-    privately and identical(to, path) and bytes == contents
+    (privately or old earlier is none) and identical(to, path) and bytes == contents
   }
 
-  claim if succeeds { io.save returned _ or io.save_private returned _ }
+  claim before Snapshot.replace_if_unchanged(_, to, bytes, _) {
+    not privately and old earlier is not none and identical(to, path) and bytes == contents
+  }
 
-  if privately { io.save_private(path, contents) } else { io.save(path, contents) }
+  claim if succeeds {
+    io.save_private returned _ or Snapshot.replace_if_unchanged returned _
+  }
+
+  if privately or earlier is none {
+    io.save_private(path, contents)
+  } else {
+    // If the earlier file went just now, `io.save` would make a public one.
+    Snapshot { bytes: earlier }.replace_if_unchanged(path, contents, mode: 0o600)
+  }
 }
 
 // Returns true if a file's mode keeps anyone from reading it, or can't be found out.

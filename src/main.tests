@@ -796,13 +796,13 @@ test "a run gives up exactly if its first three lookups fail, in whichever logs 
 
 fn mode_of(path: Path) -> Int? { file_details.metadata(path, follow: true)?.mode }
 
-test "a private ride's labeled copy is private" {
+test "a new labeled copy is private, whether or not its ride is" {
   with_rides(() => {
     file_details.chmod("rides/monday.csv", 0o600)
     expect run_command(command("rides/monday.csv rides/tuesday.csv")).exit_code == 0
     expect read_file("labeled/monday.csv") == labeled_monday
     expect mode_of("labeled/monday.csv") == 0o600
-    expect mode_of("labeled/tuesday.csv") == 0o644
+    expect mode_of("labeled/tuesday.csv") == 0o600
   })
 }
 
@@ -815,7 +815,7 @@ test "a ride that's only private by its folder gets a private copy" {
   })
 }
 
-test "a copy is private unless everyone may read its original, whether it's new, replaced or kept" {
+test "a copy is private unless it's replaced or kept, and everyone may read its original" {
   with_rides(() => {
     // As root, the run can read a log that its owner may not.
     scenarios.main_host().edit_disk(disk => { disk.ignores_modes = true })
@@ -831,13 +831,20 @@ test "a copy is private unless everyone may read its original, whether it's new,
     _ = run_command(command("rides/monday.csv"))
     is_public = min(owner, min(group, others)) >= 4
     expect read_file("labeled/monday.csv") == labeled_monday
-    expect mode_of("labeled/monday.csv") == if is_public { earlier_mode else 0o644 } else { 0o600 }
+    expect mode_of("labeled/monday.csv") == if is_public { earlier_mode else 0o600 } else { 0o600 }
   })
+}
+
+// Only a copy that replaces a shared one shows whether its ride was taken to be private.
+fn write_shared_copy(path: Str) {
+  write_file(path, labeled_at_the_mall)
+  expect mode_of(system.any_path(path)) == 0o644
 }
 
 test "a ride is private if it's so when it's read or when it's saved, even behind a link" {
   with_rides(() => {
     file_details.make_symlink("rides/monday.csv", "latest.csv")
+    write_shared_copy("labeled/latest.csv")
     (at_first, later) = each((0o600, 0o644), (0o644, 0o600))
     file_details.chmod("rides/monday.csv", at_first)
     run = scenarios.start_command(command("latest.csv"))
@@ -850,6 +857,7 @@ test "a ride is private if it's so when it's read or when it's saved, even behin
 test "a ride that's moved away during the run stays as private as it was" {
   with_rides(() => {
     mode = each(0o600, 0o644)
+    write_shared_copy("labeled/monday.csv")
     file_details.chmod("rides/monday.csv", mode)
     run = scenarios.start_command(command("rides/monday.csv"))
     _ = tasks.sleep(750ms)
@@ -890,7 +898,10 @@ test "at no moment can anyone else open a new copy, even if an earlier one goes 
       1m,
       () => run_command(command("rides/monday.csv")),
       _ => {
-        if read_file("labeled/monday.csv") == labeled_at_the_mall { io.remove("labeled/monday.csv") }
+        if read_file("labeled/monday.csv") == labeled_at_the_mall {
+          io.remove("labeled/monday.csv")
+        }
+
         exposed_copies()
       },
     )
@@ -899,11 +910,12 @@ test "at no moment can anyone else open a new copy, even if an earlier one goes 
     if exposed is some(names) { expect names.is_empty() }
     expect exposed_copies().is_empty()
 
-    // A save stops the run if the file that it's replacing goes.
+    // A file that goes just as it's read or replaced refuses the run, or stops it if it has begun.
     if run.exit_code == 0 {
       expect read_file("labeled/monday.csv") == labeled_monday
     } else {
-      expect has_earlier and run.exit_code == 3 and read_file("labeled/monday.csv") is none
+      expect has_earlier and read_file("labeled/monday.csv") is none
+      expect run.exit_code == if Peers.arrivals.is_empty() { 2 } else { 3 }
     }
   })
 }
