@@ -173,6 +173,41 @@ test "a row with too many cells, or a quote that never closes, skips the log" {
   })
 }
 
+test "joined logs whose coordinates change columns are skipped, and the rest are labeled" {
+  with_rides(() => {
+    write_file("joined.csv", "lat,lon\n51.5,-0.1\nlon,lat\n-0.1,51.5\n")
+    write_file("marked.csv", "lat,lon\n51.5,-0.1\n\u{feff}Longitude,Latitude\n-0.1,51.5\n")
+    write_file("shorter.csv", "time,ele,lat,lon\n1,12,51.5,-0.1\ntime,lat,lng\n2,51.5,-0.1\n")
+    write_file("monday.csv", "time,lat,lon\n1,51.5,-0.1\n")
+    write_mall_cache()
+    run = run_command(cached("--cache-age 438000h joined.csv marked.csv shorter.csv monday.csv"))
+    reason = "line 3: another header puts the coordinates in different columns"
+    expect run == CommandResult {
+      exit_code: 1,
+      stdout: monday_report("1 labeled, 0 unresolved", "0 sent, 1 saved", 1),
+      stderr: """
+        geotag: skipped joined.csv: {reason}
+        geotag: skipped marked.csv: {reason}
+        geotag: skipped shorter.csv: {reason}
+
+        """,
+    }
+
+    expect io.list_names("labeled") == ["monday.csv"]
+  })
+}
+
+test "a later header with the same columns is only a bad position, and one heading isn't a header" {
+  with_rides(() => {
+    write_file("monday.csv", "note,lat,lon\nlon,51.5,-0.1\nremark,Latitude,LNG\n,51.5,-0.1\n")
+    write_mall_cache()
+    expect run_command(cached("--cache-age 438000h monday.csv"))
+      == CommandResult { stdout: monday_report("2 labeled, 1 unresolved", "0 sent, 2 saved", 2) }
+
+    expect labels_in("labeled/monday.csv") == [the_mall, "bad_position", the_mall]
+  })
+}
+
 test "the run stops when a log can't be saved" {
   with_rides(() => {
     write_file("labeled/monday.csv/in-the-way", "")
