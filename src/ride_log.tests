@@ -143,6 +143,59 @@ test "a row comes out wherever it's cut, and has a position only if no cell is m
   }
 }
 
+type FewColumns = Int where 0 <= it < 3
+
+// How one device writes its logs, in three columns and perhaps a fourth.
+data Layout {
+  latitude_at: FewColumns,
+  longitude_offset: Bool,
+  has_extra: Bool,
+  spelling: FewColumns,
+  has_mark: Bool,
+  has_crlf: Bool,
+}
+
+fn Layout.longitude_at(self) -> Int {
+  (@latitude_at + if @longitude_offset { 2 } else { 1 }) % 3
+}
+
+// Returns a log of one point, at 1° north and 2° east. Its other cells could pass for coordinates.
+fn Layout.log(self) -> Text {
+  width = if @has_extra { 4 } else { 3 }
+  var header = List.filled(width, Text("speed")), row = List.filled(width, Text("30"))
+  header[@latitude_at] = ["lat", "LATITUDE", " Lat "][@spelling]
+  header[@longitude_at()] = ["lon", "Longitude", "\tLNG "][@spelling]
+  row[@latitude_at] = "1"
+  row[@longitude_at()] = "2"
+  (mark, end) = (if @has_mark { "\u{feff}" } else { "" }, if @has_crlf { "\r\n" } else { "\n" })
+  "{mark}{header.join(",")}{end}{row.join(",")}{end}"
+}
+
+test "joining logs never moves a point, and they're only refused at a header that doesn't fit" (
+  layouts: [Layout; 3],
+) {
+  joined = layouts[..each(2, 3)]
+  first = joined[0]
+  misfit = joined.find_where(layout => {
+    (layout.latitude_at, layout.longitude_at()) != (first.latitude_at, first.longitude_at())
+      or (layout.has_extra and not first.has_extra)
+  })
+
+  log = parse(joined.map(layout => layout.log()).join("")) catch e {
+    line = 2 * (misfit else panic("these logs fit together")) + 1
+    expect "{e}".starts_with("line {line}: ")
+    return
+  }
+
+  for point in log.points {
+    expect point.position is none or point.position == position.parse("1", "2")
+  }
+
+  expect misfit is none
+  expect log.points.count(point => point.position is not none)
+    == joined.count(layout => layout.has_extra == first.has_extra)
+}
+
 test "a damaged log is read or refused, without a panic" (index: u8, new_byte: u8?) {
   var input = copy "time,lat,lon\r\nt1,-51.5,1e1\n\"t\"\"2\",,\n".bytes
   at = Int(index) % input.size
