@@ -57,6 +57,8 @@ None.
 - Headings may be in any case, and `latitude`, `longitude` and `lng` work too.
 - A log is skipped whole, before any request for it, if it isn't UTF-8 or valid CSV, has a row with
   too many cells, lacks or repeats a coordinate column, or already has `place` or `unresolved`.
+- A later header that's wider than the first, or has a byte-order mark before a quote, skips the log
+  as any such row does, even if its coordinates are in the same columns.
 - If a log or an output can't be looked at, as when its folder is closed to you or it's a link that
   leads out of `--out`, an overwrite can't be ruled out, so the whole run is refused.
 - A labeled log has its original's file name, and replaces an earlier labeled log of that name in

@@ -14,7 +14,7 @@ pub data Point { cells: List<Text>, position: Position? }
 
 pub data RideLog { columns: List<Text>, points: List<Point> }
 
-pub type HeaderError = missing(Text) | ambiguous(Text) | reserved(Text)
+pub type HeaderError = missing(Text) | ambiguous(Text) | reserved(Text) | moved(line: Size)
 
 pub HeaderError is Shown {
   fn text(self) -> LogLine {
@@ -22,6 +22,7 @@ pub HeaderError is Shown {
       :missing(name) => "the header has no {name} column"
       :ambiguous(name) => "the header has more than one {name} column"
       :reserved(name) => "the header already has a column named {name}"
+      :moved(line) => "line {line}: another header puts the coordinates in different columns"
     }
   }
 }
@@ -43,10 +44,32 @@ pub fn parse(text: Str) -> RideLog {
       fail csv.ParseError { line: reader.line, kind: :wrong_cell_count }
     }
 
+    if moves_coordinates(reader.row, latitude, longitude) { fail HeaderError.moved(reader.line) }
     points.push(read_point(reader.row, columns.size, latitude, longitude))
   }
 
   RideLog { columns, points }
+}
+
+// Returns true if a later row is a header, as where two logs were joined, and has a coordinate's
+// heading in another column than the first header does.
+fn moves_coordinates(row: [Text], latitude: Size, longitude: Size) -> Bool {
+  is_header = row.any(cell => is_heading(cell, latitude_names))
+    and row.any(cell => is_heading(cell, longitude_names))
+  if not is_header { return false }
+
+  for column, cell in row {
+    if column != latitude and is_heading(cell, latitude_names) { return true }
+    if column != longitude and is_heading(cell, longitude_names) { return true }
+  }
+
+  false
+}
+
+// The reader only drops a byte-order mark at the start of the file.
+fn is_heading(cell: Str, names: [Text]) -> Bool {
+  heading = cell.trim_prefix("\u{feff}").trim()
+  names.any(name => heading.equals_no_case_ascii(name))
 }
 
 // `latitude` and `longitude` say which of the header's `width` columns hold the coordinates.

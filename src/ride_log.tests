@@ -143,6 +143,11 @@ test "a row comes out wherever it's cut, and has a position only if no cell is m
   }
 }
 
+test "a later header is refused if any of its coordinate headings is out of place" {
+  header = each("lat,lon,lat", "lat,lon,lng", "lat,,lon", ",lon,lat", "\"lon\",\"lat\"")
+  expect parse("lat,lon,note\n1,2,\"two\nlines\"\n\n{header}\n") fails HeaderError.moved(5)
+}
+
 type FewColumns = Int where 0 <= it < 3
 
 // How one device writes its logs, in three columns and perhaps a fourth.
@@ -183,7 +188,11 @@ test "joining logs never moves a point, and they're only refused at a header tha
 
   log = parse(joined.map(layout => layout.log()).join("")) catch e {
     line = 2 * (misfit else panic("these logs fit together")) + 1
-    expect "{e}".starts_with("line {line}: ")
+    match e {
+      csv.ParseError(problem) => expect problem == csv.ParseError { line, kind: :wrong_cell_count }
+      HeaderError(problem) => expect problem == :moved(line)
+    }
+
     return
   }
 
