@@ -827,6 +827,19 @@ test "a run gives up exactly if its first three lookups fail, in whichever logs 
   })
 }
 
+// ## A server that stops answering
+
+test "a run gives up on a server that answers once and then only fails" {
+  with_rides(() => {
+    latitudes = List.filled_by(30, i => i * 1000)
+    for latitude in latitudes[1..] { Peers.failures[expected_place(latitude, 0)] = 503 }
+    run = label_ride(latitudes, "")
+    tally = "1 labeled, 29 unresolved"
+    expect run.stdout == "ride.csv: {tally}\nTotal: {tally}\nRequests: 61 sent, 0 saved\n"
+    expect run.exit_code == 1 and run.stderr.lines().size == 21 and run.stderr.ends_with(giving_up)
+  })
+}
+
 // ## A private ride
 
 fn mode_of(path: Path) -> Int? { file_details.metadata(path, follow: true)?.mode }
