@@ -15,12 +15,13 @@ with scenarios
 
 // It names each place after the spot that it was asked about, and knows of nothing beyond 80°
 // south or at a spot in `unknown`. It fails with a status for each spot in `failures`, and ends
-// each name with `edition`.
+// each name with `edition`. Before any of that, it gives a spot as many 503s as `stumbles` says.
 shared type Nominatim {
   arrivals: List<Moment> = [],
   asked: List<Text> = [],
   failures: Map<Text, Int> = Map(),
   unknown: Set<Text> = Set(),
+  stumbles: Map<Text, Int> = Map(),
   edition: Text = "",
 }
 
@@ -32,6 +33,10 @@ Nominatim is Peers {
     longitude = request.query.get("lon") else panic("a request has a longitude")
     spot = "{latitude} {longitude}"
     @asked.push(spot)
+    if @stumbles.get(spot) is some(times) and @asked.count(other => other == spot) <= times {
+      return FakeResponse { status: 503 }
+    }
+
     if @failures.get(spot) is some(status) { return FakeResponse { status } }
     if @unknown.has(spot) or (latitude.to_float() is some(degrees) and degrees < -80.0) {
       return FakeResponse { body: `{"error":"Unable to geocode"}` }
@@ -837,6 +842,70 @@ test "a run gives up on a server that answers once and then only fails" {
     tally = "1 labeled, 29 unresolved"
     expect run.stdout == "ride.csv: {tally}\nTotal: {tally}\nRequests: 61 sent, 0 saved\n"
     expect run.exit_code == 1 and run.stderr.lines().size == 21 and run.stderr.ends_with(giving_up)
+  })
+}
+
+test "a cell that fails again counts again, however few cells the ride has" {
+  with_rides(() => {
+    // Each lap takes over a minute, so its failures have been forgotten by the next.
+    var latitudes: List<Int> = [0]
+    for _ in 0..5 { latitudes.extend([1000, 2000, 3000, 4000, 5000, 6000, 7000]) }
+    for latitude in latitudes[1..] { Peers.failures[expected_place(latitude, 0)] = 503 }
+    run = label_ride(latitudes, "")
+    expect run.stdout.ends_with("Requests: 61 sent, 0 saved\n") and run.stderr.ends_with(giving_up)
+  })
+}
+
+// An outage lasts for about twenty cells. Then one cell has `stumbles` 503s before its `outcome`.
+data Stretch { outage: OutageSize, stumbles: Stumbles, outcome: Outcome }
+type OutageSize = Int where 17 <= it <= 21
+type Stumbles = Int where 0 <= it <= 2
+
+test "a known server is given up on exactly after twenty lookups in a row that fail three times" (
+  stretches: [Stretch; 2],
+  split: u8,
+) {
+  with_rides(() => {
+    var cells: List<(Int, Outcome)> = [(0, :named)]
+    for stretch in stretches {
+      cells.append(List.filled(stretch.outage, (0, Outcome.broken)))
+      cells.push((stretch.stumbles, stretch.outcome))
+    }
+
+    // After each cell, the ride reuses that one's result and the first one's answer.
+    var rides = List.filled(2, Text("lat,lon\n")), labels = List<Text>()
+    var asked = List<Outcome>(), sent = 0, has_given_up = false
+    for i, (stumbles, outcome) in cells {
+      spot = expected_place(i * 1000, 0)
+      Peers.stumbles[spot] = stumbles
+      if outcome is :unknown { Peers.unknown.add(spot) }
+      if outcome.status is some(status) { Peers.failures[spot] = status }
+      row = "{degrees_text(i * 1000)},0\n"
+      rides[if i < Int(split) % cells.size { 0 } else { 1 }].add("{row}{row}0,0\n,\n")
+
+      var label = Text("no_answer")
+      if not has_given_up {
+        label = if outcome is :named { spot } else { Text(outcome.marker) }
+        asked.push(outcome)
+        sent += min(stumbles + outcome.attempts, 3)
+        has_given_up = asked.last_items(20).count(last => last is :broken) == 20
+      }
+
+      labels.append([label, label, expected_place(0, 0), "bad_position"])
+    }
+
+    write_file("a.csv", rides[0])
+    write_file("b.csv", rides[1])
+    run = run_command(command("a.csv b.csv"))
+    ended = Clock.now()
+    expect Peers.arrivals.size == sent and ended - Peers.arrivals[sent - 1] < 250ms
+    expect labels_in("labeled/a.csv") + labels_in("labeled/b.csv") == labels
+
+    failed = asked.count(outcome => outcome.marker == "no_answer")
+    saved = asked.size - failed + cells.size
+    expect run.exit_code == 1 and run.stdout.ends_with("Requests: {sent} sent, {saved} saved\n")
+    expect run.stderr.count(giving_up) == if has_given_up { 1 } else { 0 }
+    expect run.stderr.lines().size == failed + if has_given_up { 1 } else { 0 }
   })
 }
 
