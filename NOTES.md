@@ -28,6 +28,8 @@ None.
 12. Bridging only ever changes a point that would have been `no_answer`.
 13. Bridging never changes what's sent to the server, or what's stored in the cache.
 14. A labeled log that has a place is never replaced by one of the same, unchanged ride that has none.
+15. A known server is given up on exactly when twenty lookups in a row have each failed three times in
+    a way that may pass.
 
 ## Other rules
 - Requests go one at a time. The gap of `--per` divided by `--rate` is counted from the end of the
@@ -42,9 +44,12 @@ None.
 - After any 4xx or 5xx, or a redirect that arrives whole, the next request also waits for the
   server's Retry-After, up to a day, even if the failed one isn't tried again.
 - A cell that failed is `no_answer` for a minute, and is then asked about again.
-- Any lookup that ends in `no_answer` counts toward giving up, including a refusal such as a 404, an
-  unreadable reply and a cell's second lookup. The run says that it's giving up as soon as the third
-  has failed, even if no cell is left.
+- While a server isn't known, any lookup that ends in `no_answer` counts toward giving up, including a
+  refusal such as a 404 and an unreadable reply. Once it's known, those start the count again, even
+  if they come on a lookup's second or third attempt.
+- A cell's second lookup counts toward giving up like any other, so fewer than twenty failing cells
+  can end a run's lookups if the ride keeps coming back to them. The run says that it's giving up as
+  soon as the third or the twentieth has failed, even if no cell is left.
 - "Sent" counts every attempt, even one that couldn't connect. "Saved" counts the points that reused
   an answer, including `no_place`, but not those that reused a failure.
 - A place is "road, town", or whichever of the two the server gives, or else its `display_name`. The

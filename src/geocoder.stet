@@ -53,6 +53,10 @@ pub fn Geocoder.new(site: web.Site, rate: Rate) -> Geocoder {
   Geocoder { api: web.Client { site, timeout }, rate }
 }
 
+// `is_outage` is true if every attempt failed in a way that may pass, and false for a refusal or a
+// reply that can't be read.
+pub data NoAnswer { cause: error.Error, is_outage: Bool }
+
 // Returns the server's answer, or fails if it gives none. A failure that may pass is tried again.
 pub fn Geocoder.look_up(edit self, spot: Position) -> Label {
   // Each attempt asks about the spot, and the answer is read from the reply to the last one.
@@ -66,6 +70,12 @@ pub fn Geocoder.look_up(edit self, spot: Position) -> Label {
   // Every attempt is counted, and there are only so many.
   claim Geocoder.send.calls.size <= max_attempts
   claim @requests == old @requests + web.Client.send.calls.size
+
+  // It's an outage exactly when there were three attempts, and each failed in a way that may pass.
+  claim (fails NoAnswer { is_outage: true, .. })
+    == (Geocoder.send.calls.size == 3
+      and Geocoder.send never failed
+      and every Geocoder.send(_, _) returned verdict { may_pass(verdict) })
 
   // A failure that may pass is followed by a pause that's as long as the server asked for.
   claim after Geocoder.send(_, _) returned :retry(e) | :busy(e) | :outcome_unknown(e) {
@@ -82,19 +92,22 @@ pub fn Geocoder.look_up(edit self, spot: Position) -> Label {
         if nominatim.read_reply(response.body) is some(answer) { return answer }
 
         // A reply that gives no length looks whole even if it was cut off.
-        if not response.maybe_truncated { fail error.other("the reply doesn't name a place") }
+        if not response.maybe_truncated {
+          fail NoAnswer { cause: error.other("the reply doesn't name a place"), is_outage: false }
+        }
+
         error.other("the reply doesn't name a place, and may have been cut off")
       }
       :give_up(e, refusal) => {
         hold_back(refusal?.retry_after(Clock.now()) else 0s, backoff: 0s)
-        fail e
+        fail NoAnswer { cause: e, is_outage: false }
       }
       :retry(e) | :busy(e) | :outcome_unknown(e) => e
     }
 
     // Even after the last attempt, this holds back the next lookup.
     hold_back(failure.wait(), backoff: backoff_step * attempt)
-    if attempt == max_attempts { fail failure }
+    if attempt == max_attempts { fail NoAnswer { cause: failure, is_outage: true } }
     attempt += 1
   }
 }
@@ -140,4 +153,14 @@ fn Geocoder.send(edit self, spot: Position) -> error.Verdict<web.Response> {
   sent = @api.send("/reverse?format=jsonv2&zoom=17&lat={latitude}&lon={longitude}", request)
   Pace.pause(@rate.gap())
   web.verdict(request, sent)
+}
+
+// ## What the claims mean
+
+spec fn may_pass(verdict: error.Verdict<web.Response>) -> Bool {
+  match verdict {
+    :done(response) => response.maybe_truncated and nominatim.read_reply(response.body) is none
+    :give_up(_, _) => false
+    :retry(_) | :busy(_) | :outcome_unknown(_) => true
+  }
 }

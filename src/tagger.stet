@@ -1,11 +1,10 @@
 // Labels points, by asking the server once about each cell and reusing its answer.
-import error
 import lru
 import web
 import ./cache_file { CacheFile }
 import ./cache_rows { Row }
 import ./finding { Finding, Lookup, Miss, Stored }
-import ./geocoder { Geocoder }
+import ./geocoder { Geocoder, NoAnswer }
 import ./grid { Tolerance }
 import ./label { Label }
 import ./position { Position, degrees_text }
@@ -18,14 +17,18 @@ const failure_age = 1m
 // A server that fails this many lookups before it has answered one is probably the wrong server.
 const max_opening_failures = 3
 
+// A known server is probably down once this many lookups in a row have met an outage.
+const max_outages = 20
+
 pub type CacheSize = Int where it >= 1, "must be at least 1"
 pub type CacheAge = Duration where it > 0s, "must be above 0s"
 
 // `saved` counts the points that reused an answer of the server's, and so needed no request.
 // `reused` counts those of them whose answer came from an earlier run.
-// `opening_failures` counts the lookups that failed before the server first answered.
+// `is_known` is true once the server has answered.
+// `failures` counts the lookups in a row that lead toward giving up.
 // `lookups`, and the `rows` that were usable as the run started, let a claim say where a cached
-// label came from.
+// label came from. `outages` says whether each of those lookups met one.
 pub unique type Tagger {
   pub readonly geocoder: Geocoder,
   pub readonly saved: Int = 0,
@@ -35,9 +38,10 @@ pub unique type Tagger {
   tolerance: Tolerance,
   cache: lru.Lru<grid.Cell, Lookup>,
   max_age: CacheAge,
-  has_answered: Bool = false,
-  opening_failures: Size = 0,
+  is_known: Bool = false,
+  failures: Size = 0,
   lookups: ProofOnly<List<Lookup>> = proof_only([]),
+  outages: ProofOnly<List<Bool>> = proof_only([]),
   rows: ProofOnly<List<Row>> = proof_only([]),
 }
   claim lru.is_well_formed(@cache) and @cache.max_weight == 0
@@ -56,12 +60,14 @@ pub unique type Tagger {
   // If the first three lookups fail, there's never a fourth.
   claim if starts_with_three_failures(@lookups) { @lookups.size == 3 }
 
-  // The opening failures are followed by an answer, or by nothing.
-  claim @opening_failures <= min(@lookups.size, max_opening_failures)
-  claim every i in 0..@opening_failures { @lookups[i].label is :unresolved(:no_answer) }
-  claim @has_answered == (@opening_failures < @lookups.size)
-  claim if @has_answered {
-    @opening_failures < max_opening_failures and @lookups[@opening_failures].label.is_answer()
+  claim @is_known == @knows_server() and @outages.size == @lookups.size
+  claim if not @is_known {
+    @failures == @lookups.size and @failures <= max_opening_failures
+  }
+
+  // For a known server, the count is of the outages since the last lookup that wasn't one.
+  claim if @is_known {
+    @failures <= max_outages and ends_with_exactly(@failures, @outages)
   }
 
 pub fn Tagger.new(
@@ -157,16 +163,18 @@ fn Tagger.label(edit self, position: Position?) -> Finding {
     last Geocoder.look_up(_, asked) returned given and asked == spot and given == answer
   }
 
-  // `lookups` is a true record of what the server was asked, and of what came of it.
+  // `lookups` and `outages` are a true record of what the server was asked, and of what came of it.
   claim Geocoder.look_up.calls.size <= 1
-  claim if Geocoder.look_up never called { @lookups == old @lookups }
+  claim if Geocoder.look_up never called { @lookups == old @lookups and @outages == old @outages }
   claim every Geocoder.look_up(_, spot) returned answer {
     @lookups == old @lookups + [Lookup { spot, label: answer }]
+      and @outages == old @outages + [false]
   }
 
   claim if succeeds {
-    every Geocoder.look_up(_, spot) failed _ {
+    every Geocoder.look_up(_, spot) failed e {
       @lookups == old @lookups + [Lookup { spot, label: :unresolved(:no_answer) }]
+        and @outages == old @outages + [e is NoAnswer { is_outage: true, .. }]
     }
   }
 
@@ -186,6 +194,14 @@ fn Tagger.label(edit self, position: Position?) -> Finding {
       and cell == grid.cell_of(point, old @tolerance)
   }
 
+  // A cell with nothing cached is left unasked exactly when the run is offline or had to give up.
+  claim if Tagger.reuse returned none {
+    (Geocoder.look_up never called) == (old self).asks_nothing()
+  }
+
+  // Giving up is final.
+  claim if (old self).asks_nothing() { @asks_nothing() and @lookups == old @lookups }
+
   // A point that was looked up isn't counted as saved.
   claim Geocoder.look_up.calls.size + @saved <= old @saved + 1
 
@@ -202,24 +218,31 @@ fn Tagger.label(edit self, position: Position?) -> Finding {
   point = position else return :bad_position
   cell = grid.cell_of(point, @tolerance)
   if @reuse(cell, Clock.monotonic()) is some(known) { return @finding_for(point, known) }
-  if @is_offline or @opening_failures == max_opening_failures { return missed(point) }
+  if @is_offline or @has_given_up() { return missed(point) }
 
   spot = cell.center()
-  fresh = ask(edit @geocoder, spot)
+  (fresh, is_outage) = ask(edit @geocoder, spot)
   lookup = Lookup { spot, label: fresh }
   proof stays_known(@lookups, @rows, lookup)
   @lookups = proof_only(@lookups + [lookup])
+  @outages = proof_only(@outages + [is_outage])
   proof grid.center_is_in_the_cell(point, @tolerance)
   prove is_known_in(cell, lookup, @lookups, @rows)
 
-  if fresh.is_answer() { @has_answered = true }
-  if not @has_answered { @opening_failures += 1 }
-  if @opening_failures == max_opening_failures { Log.line("geotag: giving up on the server") }
+  if fresh.is_answer() { @is_known = true }
+  @failures = if is_outage or not @is_known { @failures + 1 } else { 0 }
 
   age = if fresh.is_answer() { @max_age } else { failure_age }
   _ = @cache.put(cell, lookup, weight: 0, expires: Clock.monotonic() + age)
+  if @has_given_up() { Log.line("geotag: giving up on the server") }
   if fresh.is_answer() and edit @file is some(file) { file.add(spot, fresh) }
   @finding_for(point, lookup)
+}
+
+fn Tagger.has_given_up(self) -> Bool {
+  claim result == @must_give_up()
+
+  @failures == if @is_known { max_outages } else { max_opening_failures }
 }
 
 fn Tagger.finding_for(self, point: Position, take lookup: Lookup) -> Finding {
@@ -267,12 +290,15 @@ fn Tagger.reuse(edit self, cell: grid.Cell, now: MonotonicTime) -> Lookup? {
   known
 }
 
-fn ask(edit server: Geocoder, spot: Position) -> Label {
-  server.look_up(spot) catch error.Error(e) {
+// Returns the spot's label, and whether the lookup met an outage.
+fn ask(edit server: Geocoder, spot: Position) -> (Label, Bool) {
+  answer = server.look_up(spot) catch NoAnswer(failure) {
     (latitude, longitude) = (degrees_text(spot.latitude), degrees_text(spot.longitude))
-    Log.line("geotag: no answer for {latitude},{longitude}: {e}")
-    :unresolved(:no_answer)
+    Log.line("geotag: no answer for {latitude},{longitude}: {failure.cause}")
+    return (:unresolved(:no_answer), failure.is_outage)
   }
+
+  (answer, false)
 }
 
 // ## What the claims mean
@@ -283,7 +309,7 @@ pub spec fn Tagger.is_right_label(self, position: Position?, label: Label) -> Bo
   point = position else return label is :unresolved(:bad_position)
   cell = grid.cell_of(point, @tolerance)
   if any row in @rows { is_row_for(row, cell, label) } { return true }
-  if @asks_nothing() { return label is :unresolved(:no_answer) }
+  if @asks_nothing() and label is :unresolved(:no_answer) { return true }
   was_looked_up_in(cell, label, @lookups)
 }
 
@@ -326,7 +352,24 @@ pub spec fn Tagger.was_told_near(
     }
 }
 
-spec fn Tagger.asks_nothing(self) -> Bool { @is_offline or starts_with_three_failures(@lookups) }
+spec fn Tagger.asks_nothing(self) -> Bool { @is_offline or @must_give_up() }
+
+// A known server's last twenty lookups met an outage, or another's first three failed.
+spec fn Tagger.must_give_up(self) -> Bool {
+  if not @knows_server() { return starts_with_three_failures(@lookups) }
+  @outages.size >= 20 and every i in @outages.size - 20..@outages.size { @outages[i] }
+}
+
+spec fn Tagger.knows_server(self) -> Bool {
+  any lookup in @lookups { lookup.label.is_answer() }
+}
+
+spec fn ends_with_exactly(count: Int, outages: [Bool]) -> Bool {
+  start = outages.size - count
+  0 <= start <= outages.size
+    and (every i in start..outages.size { outages[i] })
+    and (start == 0 or not outages[start - 1])
+}
 
 spec fn is_row_for(row: Row, cell: grid.Cell, label: Label) -> Bool {
   cell.contains(row.spot) and row.answer == label
@@ -337,7 +380,7 @@ spec fn was_looked_up_in(cell: grid.Cell, label: Label, lookups: [Lookup]) -> Bo
 }
 
 spec fn starts_with_three_failures(lookups: [Lookup]) -> Bool {
-  lookups.size >= 3 and every i in 0..3 { lookups[i].label is :unresolved(:no_answer) }
+  lookups.size >= 3 and every i in 0..3 { not lookups[i].label.is_answer() }
 }
 
 proof fn stays_known(lookups: [Lookup], rows: [Row], next: Lookup) {
