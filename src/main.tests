@@ -1249,6 +1249,27 @@ test "stored answers don't stop a run from giving up, and are still used once it
   })
 }
 
+test "three cells that always fail don't block a new ride, once the rest of theirs is cached" {
+  with_rides(() => {
+    rows = List.filled_by(15, i => Text("{degrees_text(i * 1000)},0\n"))
+    write_file("old.csv", "lat,lon\n" + rows[..10].join(""))
+    write_file("new.csv", "lat,lon\n" + rows[10..].join(""))
+    for cell in [2, 5, 8] { Peers.failures[expected_place(cell * 1000, 0)] = 400 }
+    expect run_command(cached("old.csv")).stdout.ends_with("Cache: 0 reused, 7 added\n")
+
+    run = run_command(cached("old.csv new.csv"))
+    expect run.stdout == """
+      old.csv: 7 labeled, 3 unresolved
+      new.csv: 5 labeled, 0 unresolved
+      Total: 12 labeled, 3 unresolved
+      Requests: 8 sent, 7 saved
+      Cache: 7 reused, 5 added
+
+      """
+    expect run.exit_code == 1 and not run.stderr.contains(giving_up)
+  })
+}
+
 // ## Away from home
 
 test "an offline run sends nothing, says nothing and doesn't wait" {
