@@ -57,8 +57,8 @@ pub unique type Tagger {
 
   claim if @is_offline { @lookups.is_empty() }
 
-  // If the first three lookups fail, there's never a fourth.
-  claim if starts_with_three_failures(@lookups) { @lookups.size == 3 }
+  // If no row was usable and the first three lookups fail, there's never a fourth.
+  claim if @rows.is_empty() and starts_with_three_failures(@lookups) { @lookups.size == 3 }
 
   claim @is_known == @knows_server() and @outages.size == @lookups.size
   claim if not @is_known {
@@ -88,6 +88,7 @@ pub fn Tagger.new(
 // Caches the usable ones of the file's `rows`, and from now on adds each answer to it.
 pub fn Tagger.use_file(edit self, take file: CacheFile, take rows: List<Row>) {
   require @file is none
+  proved require @lookups.is_empty()
 
   claim @file is some(held) and held.server == old file.server
   claim @is_offline == old @is_offline
@@ -95,6 +96,12 @@ pub fn Tagger.use_file(edit self, take file: CacheFile, take rows: List<Row>) {
   // Only the file's own rows are used, and none that's dated in the future.
   claim last Clock.now returned now
     and every row in @rows { (old rows).has(row) and row.answered <= now }
+
+  // The server is known exactly if any row is its own, isn't in the future and is young enough.
+  claim last Clock.now returned now
+    and @is_known == any row in old rows {
+      row.server == old file.server and row.answered <= now and now - row.answered < @max_age
+    }
 
   (started, now) = (Clock.monotonic(), Clock.now())
   rows.retain(row => row.is_usable(file.server, @max_age, now))
@@ -361,7 +368,7 @@ spec fn Tagger.must_give_up(self) -> Bool {
 }
 
 spec fn Tagger.knows_server(self) -> Bool {
-  any lookup in @lookups { lookup.label.is_answer() }
+  not @rows.is_empty() or any lookup in @lookups { lookup.label.is_answer() }
 }
 
 spec fn ends_with_exactly(count: Int, outages: [Bool]) -> Bool {
