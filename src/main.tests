@@ -1237,15 +1237,39 @@ test "a stored answer expires on time, whichever way the date jumps during the r
   })
 }
 
-test "stored answers don't stop a run from giving up, and are still used once it has" {
+test "stored answers only put off giving up, and are still used once the run has" {
   with_rides(() => {
     now = Clock.now()
-    write_file("places.cache", cache_header + stored_row(0, now, "A") + stored_row(9000, now, "B"))
-    set_peer("nominatim", :down)
-    run = label_ride([0, 1000, 2000, 3000, 4000, 9000, 0], "--cache places.cache")
-    expect run.stdout.ends_with("Requests: 9 sent, 3 saved\nCache: 3 reused, 0 added\n")
+    write_file(
+      "places.cache",
+      cache_header + stored_row(0, now, "A") + stored_row(22_000, now, "B"),
+    )
+    set_peer("nominatim", each(:down, :stall, :drop, :status(429), :status(500)))
+    run = label_ride(List.filled_by(23, i => i * 1000) + [0], "--cache places.cache")
+    expect run.stdout.ends_with("Requests: 60 sent, 3 saved\nCache: 3 reused, 0 added\n")
     expect run.exit_code == 1 and run.stderr.ends_with(giving_up)
-    expect labels_in() == ["A", "no_answer", "no_answer", "no_answer", "no_answer", "B", "A"]
+    expect labels_in().join(" ") == "A {"no_answer ".repeat(21)}B A"
+  })
+}
+
+test "a row makes the server known exactly if it's usable as the run starts, wherever it is" {
+  with_rides(() => {
+    now = Clock.now()
+    (row, is_usable) = each(
+      (stored_row(50_000, now, "Elsewhere"), true),
+      (stored_row(50_000, now, ""), true),
+      (stored_row(50_000, now - 59m, "About to expire"), true),
+      (stored_row(50_000, now - 1h, "Too old"), false),
+      (stored_row(50_000, now + 1m, "In the future"), false),
+      ("x" + stored_row(50_000, now, "Another server"), false),
+      (Text(stored_row(50_000, now, "Cut short").trim()), false),
+    )
+    write_file("places.cache", cache_header + row)
+    set_peer("nominatim", :status(400))
+    options = "--cache places.cache --cache-age 1h --cache-cells 1 --rate 1 --per 1m"
+    run = label_ride(List.filled_by(25, i => i * 1000), options)
+    expect run.stdout.contains("Requests: {if is_usable { 25 } else { 3 }} sent, 0 saved\n")
+    expect run.stderr.contains(giving_up) == not is_usable
   })
 }
 
@@ -1657,7 +1681,8 @@ test "bridging changes only no_answer, and neither what's sent nor what's stored
 test "a gap that a run gave up in is bridged" {
   with_rides(() => {
     set_peer("nominatim", :down)
-    bridged = traces_of([-1200, 1200, -100, 0, 700, 0], "--bridge 1")
-    expect bridged.labels[3..] == ["A", "A", "A"] and bridged.run.stderr.ends_with(giving_up)
+    outage = List.filled_by(20, i => (i + 2) * 1000)
+    bridged = traces_of(outage + [0, 700, 0], "--bridge 1")
+    expect bridged.labels[20..] == ["A", "A", "A"] and bridged.run.stderr.ends_with(giving_up)
   })
 }

@@ -14,7 +14,7 @@ import ./ride_log { Point }
 // same cell, but a ride that comes back later gets another try.
 const failure_age = 1m
 
-// A server that fails this many lookups before it has answered one is probably the wrong server.
+// A server that fails this many lookups before it's known is probably the wrong server.
 const max_opening_failures = 3
 
 // A known server is probably down once this many lookups in a row have met an outage.
@@ -25,7 +25,7 @@ pub type CacheAge = Duration where it > 0s, "must be above 0s"
 
 // `saved` counts the points that reused an answer of the server's, and so needed no request.
 // `reused` counts those of them whose answer came from an earlier run.
-// `is_known` is true once the server has answered.
+// `is_known` is true if the server has answered, or had a usable row as the run started.
 // `failures` counts the lookups in a row that lead toward giving up.
 // `lookups`, and the `rows` that were usable as the run started, let a claim say where a cached
 // label came from. `outages` says whether each of those lookups met one.
@@ -106,7 +106,7 @@ pub fn Tagger.use_file(edit self, take file: CacheFile, take rows: List<Row>) {
   (started, now) = (Clock.monotonic(), Clock.now())
   rows.retain(row => row.is_usable(file.server, @max_age, now))
   rows.sort_by(row => row.answered)
-  (@file, @rows) = (file, proof_only(rows))
+  (@file, @rows, @is_known) = (file, proof_only(rows), not rows.is_empty())
   for row in rows {
     @cache_row(row, expires: started + (@max_age - (now - row.answered)))
   }
