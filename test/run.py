@@ -13,6 +13,7 @@ import time
 import urllib.parse
 
 arrivals = []
+has_map = True
 
 
 class Nominatim(http.server.BaseHTTPRequestHandler):
@@ -22,6 +23,8 @@ class Nominatim(http.server.BaseHTTPRequestHandler):
             return self.send_error(404)
         query = dict(urllib.parse.parse_qsl(urllib.parse.urlsplit(self.path).query))
         body = json.dumps({"address": {"road": query["lat"], "town": query["lon"]}}).encode()
+        if not has_map:
+            body = b'{"error":"Unable to geocode"}'
         self.send_response(200)
         self.send_header("Content-Length", str(len(body)))
         self.end_headers()
@@ -84,6 +87,7 @@ rides = {"gulf.csv": (0, 0), "fiji.csv": (-16.8, 180), "north.csv": (89.99, 7), 
 for name, (latitude, longitude) in rides.items():
     write_loop(name, latitude, longitude, points=400)
 geotag(list(rides), tolerance=100, rate=50)
+assert all(os.stat(f"labeled/{name}").st_mode & 0o777 == 0o600 for name in rides)
 
 # This one is as long as a week of riding, at a point each second.
 write_loop("long.csv", 51.5, -0.1, points=600_000)
@@ -102,6 +106,26 @@ assert outage.stdout == (
     "long.csv: kept the earlier labeled log\nTotal: 0 labeled, 0 unresolved\nRequests: 3 sent, 0 saved\n"
 ), outage
 assert labeled.read_bytes() == earlier and labeled.stat().st_mode & 0o777 == 0o600
+
+# Once the ride and its copy are shared, a server that knows nothing leaves the copy as it is, and one
+# that knows the ride replaces it with the same mode.
+os.chmod("long.csv", 0o644)
+labeled.chmod(0o640)
+has_map = False
+options = ["--server", os.environ["URL"], "--rate", "1000", "--tolerance", "100", "--out", "labeled"]
+blank = subprocess.run([os.environ["PROGRAM"], *options, "long.csv"], capture_output=True, text=True, timeout=300)
+assert blank.returncode == 1 and blank.stdout.startswith("long.csv: kept the earlier labeled log\n"), blank
+assert labeled.read_bytes() == earlier and labeled.stat().st_mode & 0o777 == 0o640
+has_map = True
+replaced = labeled.stat().st_ino
+geotag(["long.csv"], tolerance=10, rate=1000)
+assert labeled.stat().st_ino != replaced and labeled.stat().st_mode & 0o777 == 0o640
+
+# Another log on the end of it, with its coordinates the other way round, is noticed before any request.
+pathlib.Path("joined.csv").write_text(pathlib.Path("long.csv").read_text() + "time,lon,lat\n0,-0.1,51.5\n")
+arrivals.clear()
+joined = subprocess.run([os.environ["PROGRAM"], *options, "joined.csv"], capture_output=True, text=True, timeout=300)
+assert joined.returncode == 1 and "skipped joined.csv: line 600002: " in joined.stderr and not arrivals, joined
 
 # A link doesn't hide that an output would replace an original, whether its own or another log's.
 os.mkdir("linked")
