@@ -423,6 +423,7 @@ pub proof fn labels_are_within_tolerance(tagger: Tagger, point: Position, label:
       grid.is_within(point, lookup.spot, tagger.tolerance)
     }
   } by {
+    // No two spots in one cell are further apart than the tolerance.
     grid.cell_is_within_tolerance(point, lookup.spot, tagger.tolerance)
   }
 }
