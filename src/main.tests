@@ -10,73 +10,13 @@ import system { FakeEnv }
 import tasks
 import time
 import ./position { degrees_text }
-
-with scenarios
-
-// It names each place after the spot that it was asked about, and knows of nothing beyond 80°
-// south or at a spot in `unknown`. It fails with a status for each spot in `failures`, and ends
-// each name with `edition`. Before any of that, it gives a spot as many 503s as `stumbles` says.
-shared type Nominatim {
-  arrivals: List<Moment> = [],
-  asked: List<Text> = [],
-  failures: Map<Text, Int> = Map(),
-  unknown: Set<Text> = Set(),
-  stumbles: Map<Text, Int> = Map(),
-  edition: Text = "",
+import ./whole_runs/helpers {
+  FewCells, Nearby, Nominatim, at_the_mall, cache_header, cached, command, expect_within_rate,
+  expected_place, giving_up, labeled_at_the_mall, labeled_monday, mode_of, monday, stored_rows,
+  the_mall, tuesday, with_rides,
 }
 
-Nominatim is Peers {
-  fn respond(edit self, request: PeerRequest) -> FakeResponse {
-    expect request.route == ["GET", "reverse"]
-    @arrivals.push(request.at)
-    latitude = request.query.get("lat") else panic("a request has a latitude")
-    longitude = request.query.get("lon") else panic("a request has a longitude")
-    spot = "{latitude} {longitude}"
-    @asked.push(spot)
-    if @stumbles.get(spot) is some(times) and @asked.count(other => other == spot) <= times {
-      return FakeResponse { status: 503 }
-    }
-
-    if @failures.get(spot) is some(status) { return FakeResponse { status } }
-    if @unknown.has(spot) or (latitude.to_float() is some(degrees) and degrees < -80.0) {
-      return FakeResponse { body: `{"error":"Unable to geocode"}` }
-    }
-
-    FakeResponse { body: "\{\"display_name\":\"{spot}{@edition}\"\}" }
-  }
-}
-
-with Peers = Nominatim {}
-
-const monday = """
-  time,lat,lon
-  08:00:00,51.507351,-0.127758
-  08:00:01,51.507400,-0.127700
-  08:00:02,,
-  08:00:03,51.508000,-0.127700
-
-  """
-
-const labeled_monday = """
-  time,lat,lon,place,unresolved
-  08:00:00,51.507351,-0.127758,51.507526 -0.127386,
-  08:00:01,51.507400,-0.127700,51.507526 -0.127386,
-  08:00:02,,,,bad_position
-  08:00:03,51.508000,-0.127700,51.508159 -0.127386,
-
-  """
-
-const tuesday = "time,lat,lon\n09:00:00,-85,0\n07:00:00,51.5073,-0.1277\n"
-
-fn with_rides(scene: fn()) {
-  _ = peer_address("nominatim")
-  files: [(Str, [u8])] = [("rides/monday.csv", monday), ("rides/tuesday.csv", tuesday)]
-  scenarios.run(main, autostart: false, files: files, scene)
-}
-
-fn command(arguments: Str, out: Str = "labeled") -> Text {
-  "--server {peer_address("nominatim")} --rate 2 --tolerance 100 --out {out} {arguments}"
-}
+with scenarios, Peers = Nominatim {}
 
 test "logs are labeled, and a later one reuses the answers for an earlier one" {
   with_rides(() => {
@@ -380,12 +320,6 @@ test "whatever fails, the original is intact, and a labeled log has every point 
   })
 }
 
-// The server allows two requests a second, so any three have to take at least that.
-fn expect_within_rate() {
-  arrivals = Peers.arrivals.sorted()
-  for i in 2..arrivals.size { expect arrivals[i] - arrivals[i - 2] >= 1s }
-}
-
 test "runs that follow each other stay within the rate" {
   with_rides(() => {
     for _ in 0..3 {
@@ -458,22 +392,13 @@ test "--tolerance sets the size of a cell" {
 }
 
 // ## A model
-// These rides stay within two cells of 0,0, so that they often come back to a cell. There, a cell
-// for 100 m is 633 microdegrees high and 635 wide.
 
-type Nearby = Int where -1200 <= it <= 1200
 type Ride = [(Nearby, Nearby); 12]
 
 fn ride_text(ride: Ride) -> Text {
   var text = "time,lat,lon\n"
   for i, (north, east) in ride { text.add("{i},{degrees_text(north)},{degrees_text(east)}\n") }
   text
-}
-
-fn expected_place(north: Int, east: Int) -> Text {
-  latitude = north - north.floor_mod(633) + 316
-  longitude = east - east.floor_mod(635) + 317
-  "{degrees_text(latitude)} {degrees_text(longitude)}"
 }
 
 // Checks that every point came out in order, and returns the label's two cells for each.
@@ -515,15 +440,6 @@ test "with a tiny cache and a flaky server, no point is lost or gets another's p
 }
 
 // ## An earlier labeled log
-
-const at_the_mall = "time,lat,lon\n1,51.5,-0.1\n2,51.5,-0.1\n"
-
-const labeled_at_the_mall = """
-  time,lat,lon,place,unresolved
-  1,51.5,-0.1,"The Mall, London",
-  2,51.5,-0.1,"The Mall, London",
-
-  """
 
 test "an outage doesn't wipe the labels of an earlier run" {
   with_rides(() => {
@@ -755,8 +671,6 @@ test "logs are still saved in a folder that can't be locked" {
 
 // ## A server that never answers
 
-const giving_up = "geotag: giving up on the server\n"
-
 test "a run gives up on a server that fails its first three lookups" {
   with_rides(() => {
     set_peer("nominatim", :down)
@@ -911,8 +825,6 @@ test "a known server is given up on exactly after twenty lookups in a row that f
 
 // ## A private ride
 
-fn mode_of(path: Path) -> Int? { file_details.metadata(path, follow: true)?.mode }
-
 test "a new labeled copy is private, whether or not its ride is" {
   with_rides(() => {
     file_details.chmod("rides/monday.csv", 0o600)
@@ -1042,15 +954,6 @@ fn exposed_copies() -> List<Text> {
 }
 
 // ## A cache file
-
-const cache_header = "server,lat,lon,time,place\n"
-
-fn cached(arguments: Str) -> Text { command("--cache places.cache {arguments}") }
-
-// Returns the cells of each row after the header.
-fn stored_rows(path: Str = "places.cache") -> List<List<Text>> {
-  copy csv.rows(read_file(path) else panic("there's a cache"), ',')[1..]
-}
 
 test "each answer is stored with the server as it was typed, and no failure is" {
   with_rides(() => {
@@ -1343,7 +1246,6 @@ test "--cache-cells keeps the newest cells, and a cut row is never used" {
 // A row that's `hours_old` and a half, of a cache whose limit is three hours.
 data Stored { is_ours: Bool, latitude: Nearby, hours_old: HoursOld }
 type HoursOld = Int where -1 <= it <= 3
-type FewCells = Int where 1 <= it <= 5
 
 test "a point gets the newest usable row in its cell, if that's among the newest cells" (
   stored: [Stored; 10],
@@ -1450,7 +1352,6 @@ test "of runs that start together, each has the cache to itself or is refused" {
 // the next.
 const on_mall = "51.500230"
 const drifted = "51.500260"
-const the_mall = "The Mall, London"
 
 fn ticket_row(latitude: Str, place: Str) -> Text {
   "{peer_address("nominatim")},{latitude},-0.100197,2026-06-01T08:00:00Z,\"{place}\"\n"

@@ -1,0 +1,125 @@
+// What the tests of whole runs share. They run the real main on a simulated machine, against a fake
+// server.
+import csv
+import file_details
+import server/scenarios { FakeResponse, PeerRequest, Peers, peer_address, read_file }
+import ../main
+import ../position { degrees_text }
+
+with scenarios, Peers = Nominatim {}
+
+// ## The server
+
+// It names each place after the spot that it was asked about, and knows of nothing beyond 80°
+// south or at a spot in `unknown`. It fails with a status for each spot in `failures`, and ends
+// each name with `edition`. Before any of that, it gives a spot as many 503s as `stumbles` says.
+pub shared type Nominatim {
+  pub arrivals: List<Moment> = [],
+  pub asked: List<Text> = [],
+  pub failures: Map<Text, Int> = Map(),
+  pub unknown: Set<Text> = Set(),
+  pub stumbles: Map<Text, Int> = Map(),
+  pub edition: Text = "",
+}
+
+pub Nominatim is Peers {
+  fn respond(edit self, request: PeerRequest) -> FakeResponse {
+    expect request.route == ["GET", "reverse"]
+    @arrivals.push(request.at)
+    latitude = request.query.get("lat") else panic("a request has a latitude")
+    longitude = request.query.get("lon") else panic("a request has a longitude")
+    spot = "{latitude} {longitude}"
+    @asked.push(spot)
+    if @stumbles.get(spot) is some(times) and @asked.count(other => other == spot) <= times {
+      return FakeResponse { status: 503 }
+    }
+
+    if @failures.get(spot) is some(status) { return FakeResponse { status } }
+    if @unknown.has(spot) or (latitude.to_float() is some(degrees) and degrees < -80.0) {
+      return FakeResponse { body: `{"error":"Unable to geocode"}` }
+    }
+
+    FakeResponse { body: "\{\"display_name\":\"{spot}{@edition}\"\}" }
+  }
+}
+
+// The place that the server gives a point near 0,0, where a cell for 100 m is 633 microdegrees high
+// and 635 wide.
+pub fn expected_place(north: Int, east: Int) -> Text {
+  latitude = north - north.floor_mod(633) + 316
+  longitude = east - east.floor_mod(635) + 317
+  "{degrees_text(latitude)} {degrees_text(longitude)}"
+}
+
+// The server allows two requests a second, so any three have to take at least that.
+pub fn expect_within_rate() {
+  arrivals = Peers.arrivals.sorted()
+  for i in 2..arrivals.size { expect arrivals[i] - arrivals[i - 2] >= 1s }
+}
+
+// ## Running the program
+
+pub fn with_rides(scene: fn()) {
+  _ = peer_address("nominatim")
+  files: [(Str, [u8])] = [("rides/monday.csv", monday), ("rides/tuesday.csv", tuesday)]
+  scenarios.run(main.main, autostart: false, files: files, scene)
+}
+
+pub fn command(arguments: Str, out: Str = "labeled") -> Text {
+  "--server {peer_address("nominatim")} --rate 2 --tolerance 100 --out {out} {arguments}"
+}
+
+pub fn cached(arguments: Str) -> Text { command("--cache places.cache {arguments}") }
+
+pub const giving_up = "geotag: giving up on the server\n"
+
+// ## Rides
+
+pub const monday = """
+  time,lat,lon
+  08:00:00,51.507351,-0.127758
+  08:00:01,51.507400,-0.127700
+  08:00:02,,
+  08:00:03,51.508000,-0.127700
+
+  """
+
+pub const labeled_monday = """
+  time,lat,lon,place,unresolved
+  08:00:00,51.507351,-0.127758,51.507526 -0.127386,
+  08:00:01,51.507400,-0.127700,51.507526 -0.127386,
+  08:00:02,,,,bad_position
+  08:00:03,51.508000,-0.127700,51.508159 -0.127386,
+
+  """
+
+pub const tuesday = "time,lat,lon\n09:00:00,-85,0\n07:00:00,51.5073,-0.1277\n"
+
+pub const the_mall = "The Mall, London"
+
+pub const at_the_mall = "time,lat,lon\n1,51.5,-0.1\n2,51.5,-0.1\n"
+
+pub const labeled_at_the_mall = """
+  time,lat,lon,place,unresolved
+  1,51.5,-0.1,"The Mall, London",
+  2,51.5,-0.1,"The Mall, London",
+
+  """
+
+// Microdegrees that are within two cells of 0, so that a ride often comes back to a cell.
+pub type Nearby = Int where -1200 <= it <= 1200
+
+pub type FewCells = Int where 1 <= it <= 5
+
+// ## The cache file
+
+pub const cache_header = "server,lat,lon,time,place\n"
+
+// Returns the cells of each row after the header.
+pub fn stored_rows(path: Str = "places.cache") -> List<List<Text>> {
+  copy csv.rows(read_file(path) else panic("there's a cache"), ',')[1..]
+}
+
+// ## What a run leaves
+
+pub fn mode_of(path: Path) -> Int? { file_details.metadata(path, follow: true)?.mode }
