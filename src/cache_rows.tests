@@ -67,6 +67,11 @@ test "a file that an editor has saved is read, wherever it's cut" {
   expect parse(file) == Contents { rows: parse(header + camden).rows, size: file.size }
 }
 
+test "an empty place is no_place, even in quotes" {
+  line = "http://nas:8089,51.499930,-0.100197,2026-06-01T08:00:00Z,{each("", `""`)}\n"
+  expect parse(header + line).rows == [at_the_mall(:unresolved(:no_place))]
+}
+
 test "any other header is refused, even without a line end" {
   file = each(
     "time,lat,lon\n1,48.8,2.3\n",

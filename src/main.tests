@@ -1,19 +1,20 @@
 // These tests run the real main on a simulated machine, against a fake server.
 import csv
 import file_details
-import server/scenarios {
-  Behavior, CommandResult, FakeResponse, PeerRequest, Peers, check_all_or_nothing, peer_address,
-  read_file, run_command, set_peer, set_peer_behavior, write_file,
-}
 import sim
 import system { FakeEnv }
 import tasks
 import time
-import ./position { degrees_text }
+import server/scenarios {
+  Behavior, CommandResult, Peers, check_all_or_nothing, peer_address, read_file, run_command,
+  set_peer, set_peer_behavior, write_file,
+}
+import ./position { Position, degrees_text }
 import ./whole_runs/helpers {
-  FewCells, Nearby, Nominatim, at_the_mall, cache_header, cached, command, expect_within_rate,
-  expected_place, giving_up, labeled_at_the_mall, labeled_monday, mode_of, monday, stored_rows,
-  the_mall, tuesday, with_rides,
+  FewCells, Nearby, Nominatim, any_age, at_the_mall, cache_header, cache_row, cached, camden_spot,
+  command, expect_within_rate, expected_place, giving_up, labeled_at_the_mall, labeled_monday,
+  last_june, mall_row, mall_spot, mode_of, monday, north, stored_rows, the_mall, tuesday,
+  with_rides, write_cache,
 }
 
 with scenarios, Peers = Nominatim {}
@@ -124,8 +125,8 @@ test "joined logs whose coordinates change columns are skipped, and the rest are
     write_file("marked.csv", "lat,lon\n51.5,-0.1\n\u{feff}Longitude,Latitude\n-0.1,51.5\n")
     write_file("shorter.csv", "time,ele,lat,lon\n1,12,51.5,-0.1\ntime,lat,lng\n2,51.5,-0.1\n")
     write_file("monday.csv", "time,lat,lon\n1,51.5,-0.1\n")
-    write_mall_cache()
-    run = run_command(cached("--cache-age 438000h joined.csv marked.csv shorter.csv monday.csv"))
+    write_cache([mall_row()])
+    run = run_command(cached("{any_age} joined.csv marked.csv shorter.csv monday.csv"))
     reason = "line 3: another header puts the coordinates in different columns"
     expect run == CommandResult {
       exit_code: 1,
@@ -145,8 +146,8 @@ test "joined logs whose coordinates change columns are skipped, and the rest are
 test "a later header with the same columns is only a bad position, and one heading isn't a header" {
   with_rides(() => {
     write_file("monday.csv", "note,lat,lon\nlon,51.5,-0.1\nremark,Latitude,LNG\n,51.5,-0.1\n")
-    write_mall_cache()
-    expect run_command(cached("--cache-age 438000h monday.csv"))
+    write_cache([mall_row()])
+    expect run_command(cached("{any_age} monday.csv"))
       == CommandResult { stdout: monday_report("2 labeled, 1 unresolved", "0 sent, 2 saved", 2) }
 
     expect labels_in("labeled/monday.csv") == [the_mall, "bad_position", the_mall]
@@ -512,15 +513,13 @@ fn labeled_mall_and_camden(first: Str, second: Str) -> Text {
 
 test "stored no_place answers don't wipe them either, even if they leave no more no_answer rows" {
   with_rides(() => {
-    (second, mall_row, options, reused) = each(
-      ("Camden,", ticket_row("51.499930", ""), "", 2),
-      (",no_answer", Text(""), "--offline", 1),
-    )
+    (second, first_row, options, reused) =
+      each(("Camden,", cache_row(mall_spot, ""), "", 2), (",no_answer", Text(""), "--offline", 1))
     earlier = labeled_mall_and_camden("\"{the_mall}\",", second)
     write_file("monday.csv", mall_and_camden)
     write_file("labeled/monday.csv", earlier)
-    write_file("places.cache", cache_header + mall_row + ticket_row("51.510058", ""))
-    expect run_command(cached("--cache-age 438000h {options} monday.csv")) == CommandResult {
+    write_cache([first_row, cache_row(camden_spot, "")])
+    expect run_command(cached("{any_age} {options} monday.csv")) == CommandResult {
       exit_code: 1,
       stdout: "monday.csv: kept the earlier labeled log\nTotal: 0 labeled, 0 unresolved\n"
         + "Requests: 0 sent, {reused} saved\nCache: {reused} reused, 0 added\n",
@@ -534,8 +533,8 @@ test "a server that knows part of a ride replaces its labels" {
   with_rides(() => {
     write_file("monday.csv", mall_and_camden)
     write_file("labeled/monday.csv", labeled_mall_and_camden("\"{the_mall}\",", "Camden,"))
-    write_mall_cache(ticket_row("51.510058", ""))
-    expect run_command(cached("--cache-age 438000h monday.csv"))
+    write_cache([mall_row(), cache_row(camden_spot, "")])
+    expect run_command(cached("{any_age} monday.csv"))
       == CommandResult { stdout: monday_report("1 labeled, 1 unresolved", "0 sent, 2 saved", 2) }
 
     expect labels_in("labeled/monday.csv") == [the_mall, "no_place"]
@@ -549,11 +548,8 @@ test "no_place replaces a labeled log that has no place, or whose ride has chang
     write_file("labeled/ferry.csv", labeled_mall_and_camden(",no_place", ",no_answer"))
     write_file("changed.csv", mall_and_camden)
     write_file("labeled/changed.csv", labeled.replace("\n2,", "\n3,"))
-    write_file(
-      "places.cache",
-      cache_header + ticket_row("51.499930", "") + ticket_row("51.510058", ""),
-    )
-    expect run_command(cached("--cache-age 438000h ferry.csv changed.csv")) == CommandResult {
+    write_cache([cache_row(mall_spot, ""), cache_row(camden_spot, "")])
+    expect run_command(cached("{any_age} ferry.csv changed.csv")) == CommandResult {
       stdout: """
         ferry.csv: 0 labeled, 2 unresolved
         changed.csv: 0 labeled, 2 unresolved
@@ -631,7 +627,7 @@ test "over any runs, a ride's labeled log is the latest, unless that loses answe
 
 test "a run that finds no place doesn't wipe the labels that another saves just before it" {
   with_rides(() => {
-    write_file("places.cache", cache_header)
+    write_cache([])
     operation = each(1..=80)
     (offline, online) = sim.pause_at_file_operation(
       operation,
@@ -1034,11 +1030,6 @@ test "the run stops at an answer that can't be stored" {
 
 // ## Reusing stored answers
 
-// Returns a row of the fake server's, for a spot on the prime meridian.
-fn stored_row(latitude: Int, answered: Moment, place: Str) -> Text {
-  "{peer_address("nominatim")},{degrees_text(latitude)},0,{answered},{place}\n"
-}
-
 // Returns each point's place, or else its marker.
 fn labels_in(path: Str = "labeled/ride.csv") -> List<Text> {
   rows = csv.rows(read_file(path) else panic("the log was saved"), ',')
@@ -1057,30 +1048,29 @@ test "tomorrow's run asks only about new cells, and only adds rows" {
   })
 }
 
-// The ticket's cases are for a server that's down, and for rows that are months old.
-fn run_at_the_mall(rows: Str, options: Str = "", last_row: Str = "") -> CommandResult {
+// Labels two points on The Mall and one in Camden from these cache rows, with the server down.
+fn run_at_the_mall(rows: [Text], options: Str = "", last_row: Str = "") -> CommandResult {
   set_peer("nominatim", :down, optional: true)
   write_file(
     "monday.csv",
     "time,lat,lon\n1,51.5,-0.1\n2,51.500020,-0.100050\n3,51.51,-0.1\n{last_row}",
   )
-  write_file("places.cache", cache_header + rows.replace("SERVER", peer_address("nominatim")))
-  run_command(cached("--cache-age 438000h {options} monday.csv"))
+  write_cache(rows)
+  run_command(cached("{any_age} {options} monday.csv"))
 }
 
 fn monday_report(tally: Str, requests: Str, reused: Int) -> Text {
   "monday.csv: {tally}\nTotal: {tally}\nRequests: {requests}\nCache: {reused} reused, 0 added\n"
 }
 
-const mall_rows = """
-  SERVER,51.499930,-0.100197,2026-06-01T08:00:00Z,"The Mall, London"
-  SERVER,51.510058,-0.100197,2026-06-01T08:00:00Z,
+// An address that only differs from the fake server's at its start.
+fn other_server() -> Text { "x{peer_address("nominatim")}" }
 
-  """
+fn mall_rows() -> List<Text> { [mall_row(), cache_row(camden_spot, "")] }
 
 test "stored answers label a ride without the server" {
   with_rides(() => {
-    expect run_at_the_mall(mall_rows, last_row: "4,,\n")
+    expect run_at_the_mall(mall_rows(), last_row: "4,,\n")
       == CommandResult { stdout: monday_report("2 labeled, 2 unresolved", "0 sent, 3 saved", 3) }
 
     expect labels_in("labeled/monday.csv")
@@ -1090,13 +1080,12 @@ test "stored answers label a ride without the server" {
 
 test "a row isn't used if it's another server's, too old or in the future" {
   with_rides(() => {
-    run = run_at_the_mall("""
-      SERVER/,51.499930,-0.100197,2026-06-01T08:00:00Z,Another server
-      SERVER,51.499930,-0.100197,1971-01-01T00:00:00Z,Too old
-      SERVER,51.499930,-0.100197,2200-01-01T00:00:00Z,In the future
-      SERVER,51.510058,-0.100197,2026-06-01T08:00:00Z,Camden
-
-      """)
+    run = run_at_the_mall([
+      cache_row(mall_spot, "Another server", server: "{peer_address("nominatim")}/"),
+      cache_row(mall_spot, "Too old", Moment.epoch() + 365 * 24h),
+      cache_row(mall_spot, "In the future", last_june + 174 * 365 * 24h),
+      cache_row(camden_spot, "Camden"),
+    ])
     expect run.stdout == monday_report("1 labeled, 2 unresolved", "3 sent, 1 saved", 1)
     expect run.exit_code == 1 and run.stderr.contains("no answer") and stored_rows().size == 4
   })
@@ -1104,13 +1093,12 @@ test "a row isn't used if it's another server's, too old or in the future" {
 
 test "a cell's newest row wins, and the later one on a tie" {
   with_rides(() => {
-    run = run_at_the_mall("""
-      SERVER,51.500200,-0.099800,2026-06-02T08:00:00Z,"The Mall, London"
-      SERVER,51.499930,-0.100197,2026-06-01T08:00:00Z,
-      SERVER,51.510058,-0.100197,2026-06-01T08:00:00Z,Camden
-      SERVER,51.510058,-0.100197,2026-06-01T08:00:00Z,
-
-      """)
+    run = run_at_the_mall([
+      cache_row(Position { latitude: 51_500_200, longitude: -99_800 }, the_mall, last_june + 24h),
+      cache_row(mall_spot, ""),
+      cache_row(camden_spot, "Camden"),
+      cache_row(camden_spot, ""),
+    ])
     expect run
       == CommandResult { stdout: monday_report("2 labeled, 1 unresolved", "0 sent, 3 saved", 3) }
   })
@@ -1119,7 +1107,7 @@ test "a cell's newest row wins, and the later one on a tie" {
 test "a stored answer expires during a run, though it has just been reused" {
   with_rides(() => {
     // At one request an hour, the ride comes back to its first cell after one hour and after two.
-    write_file("places.cache", cache_header + stored_row(0, Clock.now() - 10h, "Old"))
+    write_cache([cache_row(north(0), "Old", Clock.now() - 10h)])
     options = "--cache places.cache --rate 1 --per 1h --cache-age 690m"
     run = label_ride([0, 1000, 0, 2000, 0, 0], options)
     expect run.stdout.ends_with("Requests: 3 sent, 3 saved\nCache: 2 reused, 3 added\n")
@@ -1129,7 +1117,7 @@ test "a stored answer expires during a run, though it has just been reused" {
 
 test "a stored answer expires on time, whichever way the date jumps during the run" {
   with_rides(() => {
-    write_file("places.cache", cache_header + stored_row(0, Clock.now(), "Old"))
+    write_cache([cache_row(north(0), "Old", Clock.now())])
     write_file("ride.csv", "lat,lon\n0,0\n1,0\n0,0\n")
     (jump, age) = each((2h, "2h"), (-2h, "59m"))
     run = scenarios.start_command(cached("--rate 1 --per 1h --cache-age {age} ride.csv"))
@@ -1143,10 +1131,7 @@ test "a stored answer expires on time, whichever way the date jumps during the r
 test "stored answers only put off giving up, and are still used once the run has" {
   with_rides(() => {
     now = Clock.now()
-    write_file(
-      "places.cache",
-      cache_header + stored_row(0, now, "A") + stored_row(22_000, now, "B"),
-    )
+    write_cache([cache_row(north(0), "A", now), cache_row(north(22_000), "B", now)])
     set_peer("nominatim", each(:down, :stall, :drop, :status(429), :status(500)))
     run = label_ride(List.filled_by(23, i => i * 1000) + [0], "--cache places.cache")
     expect run.stdout.ends_with("Requests: 60 sent, 3 saved\nCache: 3 reused, 0 added\n")
@@ -1159,15 +1144,15 @@ test "a row makes the server known exactly if it's usable as the run starts, whe
   with_rides(() => {
     now = Clock.now()
     (row, is_usable) = each(
-      (stored_row(50_000, now, "Elsewhere"), true),
-      (stored_row(50_000, now, ""), true),
-      (stored_row(50_000, now - 59m, "About to expire"), true),
-      (stored_row(50_000, now - 1h, "Too old"), false),
-      (stored_row(50_000, now + 1m, "In the future"), false),
-      ("x" + stored_row(50_000, now, "Another server"), false),
-      (Text(stored_row(50_000, now, "Cut short").trim()), false),
+      (cache_row(north(50_000), "Elsewhere", now), true),
+      (cache_row(north(50_000), "", now), true),
+      (cache_row(north(50_000), "About to expire", now - 59m), true),
+      (cache_row(north(50_000), "Too old", now - 1h), false),
+      (cache_row(north(50_000), "In the future", now + 1m), false),
+      (cache_row(north(50_000), "Another server", now, server: other_server()), false),
+      (Text(cache_row(north(50_000), "Cut short", now).trim()), false),
     )
-    write_file("places.cache", cache_header + row)
+    write_cache([row])
     set_peer("nominatim", :status(400))
     options = "--cache places.cache --cache-age 1h --cache-cells 1 --rate 1 --per 1m"
     run = label_ride(List.filled_by(25, i => i * 1000), options)
@@ -1201,7 +1186,7 @@ test "three cells that always fail don't block a new ride, once the rest of thei
 
 test "an offline run sends nothing, says nothing and doesn't wait" {
   with_rides(() => {
-    write_file("places.cache", cache_header + stored_row(5000, Clock.now(), "A"))
+    write_cache([cache_row(north(5000), "A", Clock.now())])
     started = Clock.now()
     tally = "1 labeled, 5 unresolved"
     options = "--cache places.cache --offline --cache-cells 1 --rate 1 --per 1h"
@@ -1216,8 +1201,8 @@ test "an offline run sends nothing, says nothing and doesn't wait" {
 
 test "an offline run keeps a better labeled log" {
   with_rides(() => {
-    expect run_at_the_mall(mall_rows, last_row: "4,,\n").exit_code == 0
-    expect run_at_the_mall(mall_rows, "--offline --tolerance 10", last_row: "4,,\n")
+    expect run_at_the_mall(mall_rows(), last_row: "4,,\n").exit_code == 0
+    expect run_at_the_mall(mall_rows(), "--offline --tolerance 10", last_row: "4,,\n")
       == CommandResult {
         exit_code: 1,
         stdout: """
@@ -1233,10 +1218,10 @@ test "an offline run keeps a better labeled log" {
 
 test "--cache-cells keeps the newest cells, and a cut row is never used" {
   with_rides(() => {
-    mall = "SERVER,51.499930,-0.100197,2026-06-02T08:00:00Z,\"The Mall, London\"\n"
-    camden = "SERVER,51.510058,-0.100197,2026-06-01T08:00:00Z,Camd"
-    (rows, options) = each(("{mall}{camden}en\n", "--cache-cells 1"), (mall + camden, ""))
-    expect run_at_the_mall(rows, "--offline {options}") == CommandResult {
+    (mall, camden) =
+      (cache_row(mall_spot, the_mall, last_june + 24h), cache_row(camden_spot, "Camden"))
+    (last_row, options) = each((camden[..], "--cache-cells 1"), (camden.trim_suffix("en\n"), ""))
+    expect run_at_the_mall([mall, last_row], "--offline {options}") == CommandResult {
       exit_code: 1,
       stdout: monday_report("2 labeled, 1 unresolved", "0 sent, 2 saved", 2),
     }
@@ -1254,11 +1239,11 @@ test "a point gets the newest usable row in its cell, if that's among the newest
 ) {
   with_rides(() => {
     now = Clock.now()
-    var file = Text(cache_header)
-    for i, row in stored {
-      line = stored_row(row.latitude, now - 1h * row.hours_old - 30m, "row {i}")
-      file.add(if row.is_ours { line } else { "x{line}" })
-    }
+    rows = List.filled_by(stored.size, i => {
+      answered = now - 1h * stored[i].hours_old - 30m
+      server: Text? = if stored[i].is_ours { none } else { other_server() }
+      cache_row(north(stored[i].latitude), "row {i}", answered, server)
+    })
 
     var newest = Map<Int, Text>()
     for hours_old in 0..3 {
@@ -1270,12 +1255,12 @@ test "a point gets the newest usable row in its cell, if that's among the newest
       }
     }
 
-    write_file("places.cache", file)
+    write_cache(rows)
     options = "--cache places.cache --offline --cache-age 3h --cache-cells {max_cells}"
     run = label_ride(latitudes.map(latitude => Int(latitude)), options)
     expected = latitudes.map(latitude => Text(newest.get(latitude.floor_div(633)) else "no_answer"))
     reused = expected.count(label => label != "no_answer")
-    expect labels_in() == expected and read_file("places.cache") == file
+    expect labels_in() == expected and read_file("places.cache") == cache_header + rows.join("")
     expect run.stdout.ends_with("0 sent, {reused} saved\nCache: {reused} reused, 0 added\n")
     expect run.exit_code == if reused == latitudes.size { 0 } else { 1 }
   })
@@ -1293,7 +1278,7 @@ fn expect_monday_is_finished() {
 test "a run that's killed at any point loses one answer at most, and never shows one" {
   with_rides(() => {
     is_new = each(false, true)
-    if not is_new { write_file("places.cache", "{cache_header}http://cut,1,") }
+    if not is_new { write_cache(["http://cut,1,"]) }
     operation = each(1..=110)
     (_, was_killed) = sim.pause_at_file_operation(
       operation,
@@ -1324,7 +1309,7 @@ test "a power cut loses no answer once the next request has gone out" {
 
 test "whatever fails, the next run can use the cache, and gets the right labels from it" {
   with_rides(() => {
-    if each(false, true) { write_file("places.cache", "{cache_header}http://cut,1,") }
+    if each(false, true) { write_cache(["http://cut,1,"]) }
     run = simulate(() => run_command(cached("rides/monday.csv")))
     if run.exit_code == 0 { expect stored_rows().size == 2 }
     expect_monday_is_finished()
@@ -1353,15 +1338,6 @@ test "of runs that start together, each has the cache to itself or is refused" {
 const on_mall = "51.500230"
 const drifted = "51.500260"
 
-fn ticket_row(latitude: Str, place: Str) -> Text {
-  "{peer_address("nominatim")},{latitude},-0.100197,2026-06-01T08:00:00Z,\"{place}\"\n"
-}
-
-// The cache has The Mall and then `rows`.
-fn write_mall_cache(rows: Str = "") {
-  write_file("places.cache", cache_header + ticket_row("51.499930", the_mall) + rows)
-}
-
 // An empty latitude is a row with no position.
 fn write_ride(name: Str, latitudes: [Str]) {
   var text = "time,lat,lon\n"
@@ -1373,7 +1349,7 @@ fn write_ride(name: Str, latitudes: [Str]) {
 }
 
 fn run_offline(arguments: Str) -> CommandResult {
-  run_command(cached("--cache-age 438000h --offline {arguments}"))
+  run_command(cached("{any_age} --offline {arguments}"))
 }
 
 // The report of an offline run, in which each saved point is a reused one.
@@ -1384,7 +1360,7 @@ fn offline_report(logs: [Str], total: Str, reused: Int, bridged: Int) -> Text {
 
 test "short gaps are bridged, and a later run that bridges less keeps those labels" {
   with_rides(() => {
-    write_mall_cache()
+    write_cache([mall_row()])
     write_ride("monday.csv", [on_mall, drifted, on_mall, drifted, drifted, on_mall])
     tally = "6 labeled, 0 unresolved"
     expect run_offline("--bridge 2 monday.csv")
@@ -1411,9 +1387,11 @@ test "short gaps are bridged, and a later run that bridges less keeps those labe
 
 test "the two sides of a gap may be in different cells, but not different places" {
   with_rides(() => {
-    write_mall_cache(
-      ticket_row("51.501196", the_mall) + ticket_row("51.498664", "Birdcage Walk, London")
-    )
+    write_cache([
+      mall_row(),
+      cache_row(Position { ..mall_spot, latitude: 51_501_196 }, the_mall),
+      cache_row(Position { ..mall_spot, latitude: 51_498_664 }, "Birdcage Walk, London"),
+    ])
     write_ride("north.csv", [on_mall, "51.500560", "51.500900"])
     write_ride("south.csv", ["51.499630", "51.499300", "51.498970"])
     logs = ["north.csv: 3 labeled, 0 unresolved", "south.csv: 2 labeled, 1 unresolved"]
@@ -1426,7 +1404,7 @@ test "the two sides of a gap may be in different cells, but not different places
 
 test "a gap isn't bridged at either end of a log, or next to a bad position" {
   with_rides(() => {
-    write_mall_cache()
+    write_cache([mall_row()])
     write_ride("monday.csv", [drifted, on_mall, drifted])
     write_ride("tuesday.csv", [on_mall, drifted, "", on_mall, "", on_mall])
     logs = ["monday.csv: 1 labeled, 2 unresolved", "tuesday.csv: 3 labeled, 3 unresolved"]
@@ -1439,7 +1417,7 @@ test "a gap isn't bridged at either end of a log, or next to a bad position" {
 
 test "a gap isn't bridged next to no_place" {
   with_rides(() => {
-    write_mall_cache(ticket_row("51.500563", ""))
+    write_cache([mall_row(), cache_row(Position { ..mall_spot, latitude: 51_500_563 }, "")])
     write_ride("monday.csv", [on_mall, "51.499600", drifted, "51.499600", drifted])
     tally = "1 labeled, 4 unresolved"
     expect run_offline("--bridge 5 monday.csv") == CommandResult {
@@ -1452,9 +1430,9 @@ test "a gap isn't bridged next to no_place" {
 test "a gap that the server failed in is bridged, and the failure is still reported" {
   with_rides(() => {
     set_peer("nominatim", :down)
-    write_mall_cache()
+    write_cache([mall_row()])
     write_ride("monday.csv", [on_mall, drifted, drifted, on_mall])
-    run = run_command(cached("--cache-age 438000h --bridge 2 monday.csv"))
+    run = run_command(cached("{any_age} --bridge 2 monday.csv"))
     expect run.stdout
       == monday_report("4 labeled, 0 unresolved", "3 sent, 2 saved", 2) + "Bridged: 2\n"
     expect run.exit_code == 0 and run.stderr.contains("no answer")
@@ -1481,7 +1459,7 @@ test "--bridge needs no cache" {
 test "a short gap that leaves the road isn't given its place" {
   with_rides(() => {
     // These are 89 m, 111 m and 11 km from the spot that was asked about.
-    write_mall_cache()
+    write_cache([mall_row()])
     write_ride("ride.csv", [on_mall, "51.500730", "51.500930", "51.600000", on_mall])
     run = run_offline("--bridge 3 ride.csv")
     expect labels_in() == [the_mall, the_mall, "no_answer", "no_answer", the_mall]
@@ -1492,7 +1470,7 @@ test "a short gap that leaves the road isn't given its place" {
 test "the tolerance is measured from a stored answer's own spot, and not from its cell's center" {
   with_rides(() => {
     // The center is at 316, and 100 m is just under 900.
-    write_file("places.cache", cache_header + stored_row(0, Clock.now(), "A"))
+    write_cache([cache_row(north(0), "A", Clock.now())])
     _ = label_ride([600, 950, -850, 600], "--cache places.cache --offline --bridge 2")
     expect labels_in() == ["A", "no_answer", "A", "A"]
   })
@@ -1504,10 +1482,7 @@ test "a stored answer only bridges a point if it was young enough at that point"
     // row after the gap is too far away to bridge it.
     (age, label) = each((0m, "A"), (45m, "no_answer"))
     now = Clock.now()
-    write_file(
-      "places.cache",
-      cache_header + stored_row(0, now - age, "A") + stored_row(5000, now, "A"),
-    )
+    write_cache([cache_row(north(0), "A", now - age), cache_row(north(5000), "A", now)])
     Peers.failures[expected_place(700, 0)] = 404
     options = "--cache places.cache --rate 1 --per 1h --cache-age 90m --bridge 1"
     _ = label_ride([600, 700, 5000, 9000], options)
@@ -1523,7 +1498,7 @@ test "an answer that expires in a gap doesn't bridge it, whichever way the date 
 
     // The far end of the gap has the same place, freshly looked up.
     place = expected_place(5000, 0)
-    write_file("places.cache", cache_header + stored_row(0, Clock.now(), place))
+    write_cache([cache_row(north(0), place, Clock.now())])
     options = "--rate 1 --per 1h --cache-age {age} --bridge 1"
     run = scenarios.start_command(cached("{options} ride.csv"))
     _ = tasks.sleep(1m)
@@ -1538,7 +1513,7 @@ data Traces { run: CommandResult, labels: List<Text>, asked: List<Text>, stored:
 // Labels a ride from a cache that has only the cell at 0,0.
 fn traces_of(latitudes: [Int], options: Str) -> Traces {
   io.remove("labeled/ride.csv")
-  write_file("places.cache", cache_header + stored_row(0, Clock.now(), "A"))
+  write_cache([cache_row(north(0), "A", Clock.now())])
   Peers.asked = []
   run = label_ride(latitudes, "--cache places.cache {options}")
   stored = stored_rows().map(row => row[..3] + row[4..])

@@ -2,9 +2,10 @@
 // server.
 import csv
 import file_details
-import server/scenarios { FakeResponse, PeerRequest, Peers, peer_address, read_file }
+import time
+import server/scenarios { FakeResponse, PeerRequest, Peers, peer_address, read_file, write_file }
 import ../main
-import ../position { degrees_text }
+import ../position { Position, degrees_text }
 
 with scenarios, Peers = Nominatim {}
 
@@ -75,6 +76,9 @@ pub const giving_up = "geotag: giving up on the server\n"
 
 // ## Rides
 
+// Returns the position that's `latitude` microdegrees north of 0,0.
+pub fn north(latitude: Int) -> Position { Position { latitude, longitude: 0 } }
+
 pub const monday = """
   time,lat,lon
   08:00:00,51.507351,-0.127758
@@ -114,6 +118,39 @@ pub type FewCells = Int where 1 <= it <= 5
 // ## The cache file
 
 pub const cache_header = "server,lat,lon,time,place\n"
+
+// The centers of two cells for 100 m.
+pub const mall_spot = Position { latitude: 51_499_930, longitude: -100_197 }
+pub const camden_spot = Position { latitude: 51_510_058, longitude: -100_197 }
+
+// A row of this date is too old to be used, unless the run is given `any_age`.
+pub const last_june = time.parse("2026-06-01T08:00:00Z") else panic("it's a time")
+pub const any_age = "--cache-age 438000h"
+
+// Returns a row with its line end. It's the fake server's, unless `server` names another. An empty
+// place is `no_place`.
+pub fn cache_row(
+  spot: Position,
+  place: Str,
+  answered: Moment = last_june,
+  server: Text? = none,
+) -> Text {
+  var writer = csv.Writer.for_programs(',', line_ending: :lf)
+  cells: List<Text> = [
+    server else peer_address("nominatim"),
+    degrees_text(spot.latitude),
+    degrees_text(spot.longitude),
+    "{answered}",
+    place,
+  ]
+
+  writer.write_row(cells)
+  writer.take_text()
+}
+
+pub fn mall_row() -> Text { cache_row(mall_spot, the_mall) }
+
+pub fn write_cache(rows: [Text]) { write_file("places.cache", cache_header + rows.join("")) }
 
 // Returns the cells of each row after the header.
 pub fn stored_rows(path: Str = "places.cache") -> List<List<Text>> {
