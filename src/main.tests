@@ -13,8 +13,8 @@ import ./position { Position, degrees_text }
 import ./whole_runs/helpers {
   FewCells, Nearby, Nominatim, any_age, at_the_mall, cache_header, cache_row, cached, camden_spot,
   command, expect_within_rate, expected_place, giving_up, labeled_at_the_mall, labeled_monday,
-  last_june, mall_row, mall_spot, mode_of, monday, north, stored_rows, the_mall, tuesday,
-  with_rides, write_cache,
+  labels_of, last_june, mall_row, mall_spot, mode_of, monday, north, run_ride, stored_rows,
+  the_mall, tuesday, with_rides, write_cache, write_ride,
 }
 
 with scenarios, Peers = Nominatim {}
@@ -85,6 +85,14 @@ test "a log that can't be read is reported, and the rest are labeled" {
   })
 }
 
+test "a log needn't have times" {
+  with_rides(() => {
+    write_file("ride.csv", "lat,lon\n0,0\n,\n")
+    expect run_command(command("ride.csv")).exit_code == 0
+    expect labels_of() == [expected_place(0, 0), "bad_position"]
+  })
+}
+
 test "a row that's cut short costs only that point" {
   with_rides(() => {
     (ride, labeled, points) = each(
@@ -150,7 +158,7 @@ test "a later header with the same columns is only a bad position, and one headi
     expect run_command(cached("{any_age} monday.csv"))
       == CommandResult { stdout: monday_report("2 labeled, 1 unresolved", "0 sent, 2 saved", 2) }
 
-    expect labels_in("labeled/monday.csv") == [the_mall, "bad_position", the_mall]
+    expect labels_of("monday.csv") == [the_mall, "bad_position", the_mall]
   })
 }
 
@@ -334,13 +342,6 @@ test "runs that follow each other stay within the rate" {
 
 // ## Each option has its effect
 
-// Labels a ride with a point at each of these latitudes, in microdegrees, on the prime meridian.
-fn label_ride(latitudes: [Int], options: Str) -> CommandResult {
-  rows = latitudes.map(latitude => "{degrees_text(latitude)},0\n")
-  write_file("ride.csv", "lat,lon\n" + rows.join(""))
-  run_command(command("{options} ride.csv"))
-}
-
 test "requests are as far apart as --rate and --per say, and no further" {
   with_rides(() => {
     (options, gap) = each(
@@ -350,7 +351,7 @@ test "requests are as far apart as --rate and --per say, and no further" {
       ("--rate 5", 200ms),
     )
     started = Clock.now()
-    expect label_ride([0, 1000, 2000, 3000], options).exit_code == 0
+    expect run_ride([0, 1000, 2000, 3000], options).exit_code == 0
     expect Peers.arrivals.size == 4
     var last = started
     for arrival in Peers.arrivals {
@@ -363,7 +364,7 @@ test "requests are as far apart as --rate and --per say, and no further" {
 test "--cache-cells is how many cells are remembered" {
   with_rides(() => {
     (options, counts) = each(("--cache-cells 2", "4 sent, 0"), ("--cache-cells 3", "3 sent, 1"))
-    expect label_ride([0, 1000, 2000, 0], options).stdout.ends_with("Requests: {counts} saved\n")
+    expect run_ride([0, 1000, 2000, 0], options).stdout.ends_with("Requests: {counts} saved\n")
   })
 }
 
@@ -371,7 +372,7 @@ test "--cache-age is how long an answer is remembered" {
   with_rides(() => {
     // At one request an hour, the ride comes back to its first cell after two hours.
     (age, counts) = each(("119m", "4 sent, 0"), ("121m", "3 sent, 1"))
-    run = label_ride([0, 1000, 2000, 0], "--rate 1 --per 1h --cache-age {age}")
+    run = run_ride([0, 1000, 2000, 0], "--rate 1 --per 1h --cache-age {age}")
     expect run.stdout.ends_with("Requests: {counts} saved\n")
   })
 }
@@ -388,34 +389,26 @@ test "--tolerance sets the size of a cell" {
   with_rides(() => {
     // These points are 66 m apart. A cell is 63 m high for 90 m, and 70 m high for 100 m.
     (options, counts) = each(("--tolerance 90", "2 sent, 0"), ("--tolerance 100", "1 sent, 1"))
-    expect label_ride([0, 600], options).stdout.ends_with("Requests: {counts} saved\n")
+    expect run_ride([0, 600], options).stdout.ends_with("Requests: {counts} saved\n")
   })
 }
 
 // ## A model
 
+// A ride's latitudes and longitudes.
 type Ride = [(Nearby, Nearby); 12]
 
-fn ride_text(ride: Ride) -> Text {
-  var text = "time,lat,lon\n"
-  for i, (north, east) in ride { text.add("{i},{degrees_text(north)},{degrees_text(east)}\n") }
-  text
-}
-
-// Checks that every point came out in order, and returns the label's two cells for each.
-fn labels_of(ride: Ride) -> List<List<Text>> {
-  output = csv.rows(read_file("labeled/ride.csv") else panic("the log was saved"), ',')
-  expect output.map(row => row[..3].join(",")) == ride_text(ride).lines().map(line => Text(line))
-  output[1..].map(row => copy row[3..])
+fn points_of(ride: Ride) -> List<Position?> {
+  ride.map(((latitude, longitude)) => some(Position { latitude, longitude }))
 }
 
 test "each point gets its own cell's place, for one request a cell" (ride: Ride) {
   with_rides(() => {
-    write_file("ride.csv", ride_text(ride))
+    write_ride("ride.csv", points_of(ride))
     run = run_command(command("ride.csv"))
-    places = ride.map(((north, east)) => expected_place(north, east))
+    places = ride.map(((latitude, longitude)) => expected_place(latitude, longitude))
     cells = Set.of(places).size
-    for i, label in labels_of(ride) { expect label == [places[i], ""] }
+    expect labels_of() == places
     expect run.exit_code == 0 and Peers.arrivals.size == cells
     expect run.stdout.ends_with("Requests: {cells} sent, {ride.size - cells} saved\n")
     expect_within_rate()
@@ -424,19 +417,15 @@ test "each point gets its own cell's place, for one request a cell" (ride: Ride)
 
 test "with a tiny cache and a flaky server, no point is lost or gets another's place" (ride: Ride) {
   with_rides(() => {
-    write_file("ride.csv", ride_text(ride))
+    write_ride("ride.csv", points_of(ride))
     set_peer("nominatim", :flaky(50))
     run = run_command(command("--cache-cells 2 --cache-age 3s ride.csv"))
-    var is_complete = true
-    for i, cells in labels_of(ride) {
-      if cells == ["", "no_answer"] {
-        is_complete = false
-      } else {
-        expect cells == [expected_place(ride[i].0, ride[i].1), ""]
-      }
+    labels = labels_of()
+    for i, label in labels {
+      expect label == "no_answer" or label == expected_place(ride[i].0, ride[i].1)
     }
 
-    expect run.exit_code == if is_complete { 0 } else { 1 }
+    expect run.exit_code == if labels.has("no_answer") { 1 } else { 0 }
   })
 }
 
@@ -537,7 +526,7 @@ test "a server that knows part of a ride replaces its labels" {
     expect run_command(cached("{any_age} monday.csv"))
       == CommandResult { stdout: monday_report("1 labeled, 1 unresolved", "0 sent, 2 saved", 2) }
 
-    expect labels_in("labeled/monday.csv") == [the_mall, "no_place"]
+    expect labels_of("monday.csv") == [the_mall, "no_place"]
   })
 }
 
@@ -560,8 +549,8 @@ test "no_place replaces a labeled log that has no place, or whose ride has chang
         """,
     }
 
-    expect labels_in("labeled/ferry.csv") == ["no_place", "no_place"]
-    expect labels_in("labeled/changed.csv") == ["no_place", "no_place"]
+    expect labels_of("ferry.csv") == ["no_place", "no_place"]
+    expect labels_of("changed.csv") == ["no_place", "no_place"]
   })
 }
 
@@ -609,7 +598,7 @@ test "over any runs, a ride's labeled log is the latest, unless that loses answe
 
       // Whatever else decides which log stays, an unchanged ride never loses its last place.
       is_unchanged = i > 0 and reruns[i - 1].is_edited == rerun.is_edited
-      has_place = labels_in().any(label => label.contains(" of run "))
+      has_place = labels_of().any(label => label.contains(" of run "))
       if is_unchanged and had_place { expect has_place }
 
       is_kept = is_unchanged and (fewest < unanswered or (had_place and places == 0))
@@ -671,7 +660,7 @@ test "a run gives up on a server that fails its first three lookups" {
   with_rides(() => {
     set_peer("nominatim", :down)
     started = Clock.now()
-    run = label_ride([0, 1000, 2000, 3000, 4000], "")
+    run = run_ride([0, 1000, 2000, 3000, 4000])
     tally = "0 labeled, 5 unresolved"
     expect run.stdout == "ride.csv: {tally}\nTotal: {tally}\nRequests: 9 sent, 0 saved\n"
     expect run.exit_code == 1 and run.stderr.lines().size == 4 and run.stderr.ends_with(giving_up)
@@ -684,7 +673,7 @@ test "a run gives up on a server that fails its first three lookups" {
 test "a run that has given up still keeps an earlier labeled log" {
   with_rides(() => {
     write_file("labeled/monday.csv", labeled_monday)
-    write_file("first.csv", "lat,lon\n1,0\n2,0\n3,0\n")
+    write_ride("first.csv", [north(1_000_000), north(2_000_000), north(3_000_000)])
     set_peer("nominatim", :down)
     run = run_command(command("first.csv rides/monday.csv"))
     expect run.exit_code == 1 and run.stderr.count(giving_up) == 1
@@ -702,6 +691,11 @@ table Outcome | status: Int? | attempts: Int | marker: Str {
   broken      | 503          | 3             | "no_answer"
 }
 
+// Returns the label of a point in the cell, if the server's name for that would be `place`.
+fn Outcome.label(self, place: Str) -> Text {
+  if self is :named { place } else { @marker }
+}
+
 type Split = Int where 0 <= it <= 7
 
 test "a run gives up exactly if its first three lookups fail, in whichever logs they are" (
@@ -713,25 +707,21 @@ test "a run gives up exactly if its first three lookups fail, in whichever logs 
     asked = if gives_up { outcomes[..3] } else { outcomes[..] }
 
     // Each cell has two points, and is followed by a point with no position.
-    var rides = List.filled(2, Text("lat,lon\n")), markers = List<Text>()
+    var rides = List.filled(2, List<Position?>()), labels = List<Text>()
     for i, outcome in outcomes {
       latitude = i * 1000 - if outcome is :unknown { 85_000_000 } else { 0 }
       if outcome.status is some(status) { Peers.failures[expected_place(latitude, 0)] = status }
-      rides[if i < split { 0 } else { 1 }].add("{degrees_text(latitude)},0\n".repeat(2) + ",\n")
-      marker = if gives_up { "no_answer" } else { outcome.marker }
-      markers.append([marker, marker, "bad_position"])
+      rides[if i < split { 0 } else { 1 }].append([north(latitude), north(latitude), none])
+      label = if gives_up { Text("no_answer") } else { outcome.label(expected_place(latitude, 0)) }
+      labels.append([label, label, "bad_position"])
     }
 
-    write_file("a.csv", rides[0])
-    write_file("b.csv", rides[1])
+    write_ride("a.csv", rides[0])
+    write_ride("b.csv", rides[1])
     run = run_command(command("a.csv b.csv"))
     ended = Clock.now()
-    rows = ["a.csv", "b.csv"].flat_map(name => {
-      copy csv.rows(read_file("labeled/{name}") else panic("the log was saved"), ',')[1..]
-    })
-
-    expect rows.map(row => copy row[3]) == markers
-    expect run.exit_code == if markers.has("no_answer") { 1 } else { 0 }
+    expect labels_of("a.csv") + labels_of("b.csv") == labels
+    expect run.exit_code == if labels.has("no_answer") { 1 } else { 0 }
 
     sent = asked.sum(outcome => outcome.attempts)
     failed = asked.count(outcome => outcome.marker == "no_answer")
@@ -748,7 +738,7 @@ test "a run gives up on a server that answers once and then only fails" {
   with_rides(() => {
     latitudes = List.filled_by(30, i => i * 1000)
     for latitude in latitudes[1..] { Peers.failures[expected_place(latitude, 0)] = 503 }
-    run = label_ride(latitudes, "")
+    run = run_ride(latitudes)
     tally = "1 labeled, 29 unresolved"
     expect run.stdout == "ride.csv: {tally}\nTotal: {tally}\nRequests: 61 sent, 0 saved\n"
     expect run.exit_code == 1 and run.stderr.lines().size == 21 and run.stderr.ends_with(giving_up)
@@ -761,7 +751,7 @@ test "a cell that fails again counts again, however few cells the ride has" {
     var latitudes: List<Int> = [0]
     for _ in 0..5 { latitudes.extend([1000, 2000, 3000, 4000, 5000, 6000, 7000]) }
     for latitude in latitudes[1..] { Peers.failures[expected_place(latitude, 0)] = 503 }
-    run = label_ride(latitudes, "")
+    run = run_ride(latitudes)
     expect run.stdout.ends_with("Requests: 61 sent, 0 saved\n") and run.stderr.ends_with(giving_up)
   })
 }
@@ -783,19 +773,19 @@ test "a known server is given up on exactly after twenty lookups in a row that f
     }
 
     // After each cell, the ride reuses that one's result and the first one's answer.
-    var rides = List.filled(2, Text("lat,lon\n")), labels = List<Text>()
+    var rides = List.filled(2, List<Position?>()), labels = List<Text>()
     var asked = List<Outcome>(), sent = 0, has_given_up = false
     for i, (stumbles, outcome) in cells {
       spot = expected_place(i * 1000, 0)
       Peers.stumbles[spot] = stumbles
       if outcome is :unknown { Peers.unknown.add(spot) }
       if outcome.status is some(status) { Peers.failures[spot] = status }
-      row = "{degrees_text(i * 1000)},0\n"
-      rides[if i < Int(split) % cells.size { 0 } else { 1 }].add("{row}{row}0,0\n,\n")
+      point = north(i * 1000)
+      rides[if i < Int(split) % cells.size { 0 } else { 1 }].append([point, point, north(0), none])
 
       var label = Text("no_answer")
       if not has_given_up {
-        label = if outcome is :named { spot } else { Text(outcome.marker) }
+        label = outcome.label(spot)
         asked.push(outcome)
         sent += min(stumbles + outcome.attempts, 3)
         has_given_up = asked.last_items(20).count(last => last is :broken) == 20
@@ -804,12 +794,12 @@ test "a known server is given up on exactly after twenty lookups in a row that f
       labels.append([label, label, expected_place(0, 0), "bad_position"])
     }
 
-    write_file("a.csv", rides[0])
-    write_file("b.csv", rides[1])
+    write_ride("a.csv", rides[0])
+    write_ride("b.csv", rides[1])
     run = run_command(command("a.csv b.csv"))
     ended = Clock.now()
     expect Peers.arrivals.size == sent and ended - Peers.arrivals[sent - 1] < 250ms
-    expect labels_in("labeled/a.csv") + labels_in("labeled/b.csv") == labels
+    expect labels_of("a.csv") + labels_of("b.csv") == labels
 
     failed = asked.count(outcome => outcome.marker == "no_answer")
     saved = asked.size - failed + cells.size
@@ -1030,12 +1020,6 @@ test "the run stops at an answer that can't be stored" {
 
 // ## Reusing stored answers
 
-// Returns each point's place, or else its marker.
-fn labels_in(path: Str = "labeled/ride.csv") -> List<Text> {
-  rows = csv.rows(read_file(path) else panic("the log was saved"), ',')
-  rows[1..].map(row => row.last_items(2).join(""))
-}
-
 test "tomorrow's run asks only about new cells, and only adds rows" {
   with_rides(() => {
     expect run_command(cached("rides/monday.csv")).exit_code == 0
@@ -1048,13 +1032,17 @@ test "tomorrow's run asks only about new cells, and only adds rows" {
   })
 }
 
-// Labels two points on The Mall and one in Camden from these cache rows, with the server down.
-fn run_at_the_mall(rows: [Text], options: Str = "", last_row: Str = "") -> CommandResult {
+// Labels two points on The Mall, one in Camden and then `more`, from these rows of a cache. The
+// server is down.
+fn run_at_the_mall(rows: [Text], options: Str = "", more: [Position?] = []) -> CommandResult {
   set_peer("nominatim", :down, optional: true)
-  write_file(
-    "monday.csv",
-    "time,lat,lon\n1,51.5,-0.1\n2,51.500020,-0.100050\n3,51.51,-0.1\n{last_row}",
-  )
+  points: List<Position?> = [
+    Position { latitude: 51_500_000, longitude: -100_000 },
+    Position { latitude: 51_500_020, longitude: -100_050 },
+    Position { latitude: 51_510_000, longitude: -100_000 },
+  ]
+
+  write_ride("monday.csv", points + more)
   write_cache(rows)
   run_command(cached("{any_age} {options} monday.csv"))
 }
@@ -1070,10 +1058,10 @@ fn mall_rows() -> List<Text> { [mall_row(), cache_row(camden_spot, "")] }
 
 test "stored answers label a ride without the server" {
   with_rides(() => {
-    expect run_at_the_mall(mall_rows(), last_row: "4,,\n")
+    expect run_at_the_mall(mall_rows(), more: [none])
       == CommandResult { stdout: monday_report("2 labeled, 2 unresolved", "0 sent, 3 saved", 3) }
 
-    expect labels_in("labeled/monday.csv")
+    expect labels_of("monday.csv")
       == ["The Mall, London", "The Mall, London", "no_place", "bad_position"]
   })
 }
@@ -1109,22 +1097,22 @@ test "a stored answer expires during a run, though it has just been reused" {
     // At one request an hour, the ride comes back to its first cell after one hour and after two.
     write_cache([cache_row(north(0), "Old", Clock.now() - 10h)])
     options = "--cache places.cache --rate 1 --per 1h --cache-age 690m"
-    run = label_ride([0, 1000, 0, 2000, 0, 0], options)
+    run = run_ride([0, 1000, 0, 2000, 0, 0], options)
     expect run.stdout.ends_with("Requests: 3 sent, 3 saved\nCache: 2 reused, 3 added\n")
-    expect labels_in()[2] == "Old" and labels_in()[4] == expected_place(0, 0)
+    expect labels_of()[2] == "Old" and labels_of()[4] == expected_place(0, 0)
   })
 }
 
 test "a stored answer expires on time, whichever way the date jumps during the run" {
   with_rides(() => {
     write_cache([cache_row(north(0), "Old", Clock.now())])
-    write_file("ride.csv", "lat,lon\n0,0\n1,0\n0,0\n")
+    write_ride("ride.csv", [north(0), north(1_000_000), north(0)])
     (jump, age) = each((2h, "2h"), (-2h, "59m"))
     run = scenarios.start_command(cached("--rate 1 --per 1h --cache-age {age} ride.csv"))
     _ = tasks.sleep(1m)
     scenarios.move_clock(jump)
     expect run.wait_for_exit(3h) == 0
-    expect labels_in()[0] == "Old" and labels_in()[2] == expected_place(0, 0)
+    expect labels_of()[0] == "Old" and labels_of()[2] == expected_place(0, 0)
   })
 }
 
@@ -1133,10 +1121,10 @@ test "stored answers only put off giving up, and are still used once the run has
     now = Clock.now()
     write_cache([cache_row(north(0), "A", now), cache_row(north(22_000), "B", now)])
     set_peer("nominatim", each(:down, :stall, :drop, :status(429), :status(500)))
-    run = label_ride(List.filled_by(23, i => i * 1000) + [0], "--cache places.cache")
+    run = run_ride(List.filled_by(23, i => i * 1000) + [0], "--cache places.cache")
     expect run.stdout.ends_with("Requests: 60 sent, 3 saved\nCache: 3 reused, 0 added\n")
     expect run.exit_code == 1 and run.stderr.ends_with(giving_up)
-    expect labels_in().join(" ") == "A {"no_answer ".repeat(21)}B A"
+    expect labels_of().join(" ") == "A {"no_answer ".repeat(21)}B A"
   })
 }
 
@@ -1155,7 +1143,7 @@ test "a row makes the server known exactly if it's usable as the run starts, whe
     write_cache([row])
     set_peer("nominatim", :status(400))
     options = "--cache places.cache --cache-age 1h --cache-cells 1 --rate 1 --per 1m"
-    run = label_ride(List.filled_by(25, i => i * 1000), options)
+    run = run_ride(List.filled_by(25, i => i * 1000), options)
     expect run.stdout.contains("Requests: {if is_usable { 25 } else { 3 }} sent, 0 saved\n")
     expect run.stderr.contains(giving_up) == not is_usable
   })
@@ -1163,9 +1151,9 @@ test "a row makes the server known exactly if it's usable as the run starts, whe
 
 test "three cells that always fail don't block a new ride, once the rest of theirs is cached" {
   with_rides(() => {
-    rows = List.filled_by(15, i => Text("{degrees_text(i * 1000)},0\n"))
-    write_file("old.csv", "lat,lon\n" + rows[..10].join(""))
-    write_file("new.csv", "lat,lon\n" + rows[10..].join(""))
+    points = List.filled_by(15, i => some(north(i * 1000)))
+    write_ride("old.csv", points[..10])
+    write_ride("new.csv", points[10..])
     for cell in [2, 5, 8] { Peers.failures[expected_place(cell * 1000, 0)] = 400 }
     expect run_command(cached("old.csv")).stdout.ends_with("Cache: 0 reused, 7 added\n")
 
@@ -1190,7 +1178,7 @@ test "an offline run sends nothing, says nothing and doesn't wait" {
     started = Clock.now()
     tally = "1 labeled, 5 unresolved"
     options = "--cache places.cache --offline --cache-cells 1 --rate 1 --per 1h"
-    expect label_ride([0, 1000, 2000, 3000, 4000, 5000], options) == CommandResult {
+    expect run_ride([0, 1000, 2000, 3000, 4000, 5000], options) == CommandResult {
       exit_code: 1,
       stdout: "ride.csv: {tally}\nTotal: {tally}\nRequests: 0 sent, 1 saved\nCache: 1 reused, 0 added\n",
     }
@@ -1201,18 +1189,17 @@ test "an offline run sends nothing, says nothing and doesn't wait" {
 
 test "an offline run keeps a better labeled log" {
   with_rides(() => {
-    expect run_at_the_mall(mall_rows(), last_row: "4,,\n").exit_code == 0
-    expect run_at_the_mall(mall_rows(), "--offline --tolerance 10", last_row: "4,,\n")
-      == CommandResult {
-        exit_code: 1,
-        stdout: """
-          monday.csv: kept the earlier labeled log
-          Total: 0 labeled, 0 unresolved
-          Requests: 0 sent, 0 saved
-          Cache: 0 reused, 0 added
+    expect run_at_the_mall(mall_rows(), more: [none]).exit_code == 0
+    expect run_at_the_mall(mall_rows(), "--offline --tolerance 10", more: [none]) == CommandResult {
+      exit_code: 1,
+      stdout: """
+        monday.csv: kept the earlier labeled log
+        Total: 0 labeled, 0 unresolved
+        Requests: 0 sent, 0 saved
+        Cache: 0 reused, 0 added
 
-          """,
-      }
+        """,
+    }
   })
 }
 
@@ -1257,10 +1244,10 @@ test "a point gets the newest usable row in its cell, if that's among the newest
 
     write_cache(rows)
     options = "--cache places.cache --offline --cache-age 3h --cache-cells {max_cells}"
-    run = label_ride(latitudes.map(latitude => Int(latitude)), options)
+    run = run_ride(latitudes.map(latitude => Int(latitude)), options)
     expected = latitudes.map(latitude => Text(newest.get(latitude.floor_div(633)) else "no_answer"))
     reused = expected.count(label => label != "no_answer")
-    expect labels_in() == expected and read_file("places.cache") == cache_header + rows.join("")
+    expect labels_of() == expected and read_file("places.cache") == cache_header + rows.join("")
     expect run.stdout.ends_with("0 sent, {reused} saved\nCache: {reused} reused, 0 added\n")
     expect run.exit_code == if reused == latitudes.size { 0 } else { 1 }
   })
@@ -1333,20 +1320,11 @@ test "of runs that start together, each has the cache to itself or is refused" {
 
 // ## Bridging gaps
 
-// The ticket's rides go along one meridian. `on_mall` is in the cached cell, and `drifted` is in
-// the next.
-const on_mall = "51.500230"
-const drifted = "51.500260"
+// A position on the meridian that goes through The Mall.
+fn at(latitude: Int) -> Position { Position { latitude, longitude: -100_200 } }
 
-// An empty latitude is a row with no position.
-fn write_ride(name: Str, latitudes: [Str]) {
-  var text = "time,lat,lon\n"
-  for i, latitude in latitudes {
-    text.add(if latitude.is_empty() { "{i + 1},,\n" } else { "{i + 1},{latitude},-0.100200\n" })
-  }
-
-  write_file(name, text)
-}
+const on_mall = at(51_500_230)  // This is in the cell of `mall_spot`.
+const drifted = at(51_500_260)  // This is just inside the next.
 
 fn run_offline(arguments: Str) -> CommandResult {
   run_command(cached("{any_age} --offline {arguments}"))
@@ -1366,7 +1344,7 @@ test "short gaps are bridged, and a later run that bridges less keeps those labe
     expect run_offline("--bridge 2 monday.csv")
       == CommandResult { stdout: offline_report(["monday.csv: {tally}"], tally, 3, bridged: 3) }
 
-    expect read_file("labeled/monday.csv")?.lines()[2] == "2,{drifted},-0.100200,\"{the_mall}\","
+    expect read_file("labeled/monday.csv")?.lines()[2] == "2,51.500260,-0.100200,\"{the_mall}\","
 
     write_ride("tuesday.csv", [on_mall, drifted, drifted, on_mall, drifted, on_mall])
     logs = ["monday.csv: kept the earlier labeled log", "tuesday.csv: 4 labeled, 2 unresolved"]
@@ -1375,9 +1353,8 @@ test "short gaps are bridged, and a later run that bridges less keeps those labe
       stdout: offline_report(logs, "4 labeled, 2 unresolved", 6, bridged: 1),
     }
 
-    expect labels_in("labeled/monday.csv")
-      == [the_mall, the_mall, the_mall, the_mall, the_mall, the_mall]
-    expect labels_in("labeled/tuesday.csv")
+    expect labels_of("monday.csv") == [the_mall, the_mall, the_mall, the_mall, the_mall, the_mall]
+    expect labels_of("tuesday.csv")
       == [the_mall, "no_answer", "no_answer", the_mall, the_mall, the_mall]
 
     // Once it's bridged, the new log is as good as the earlier one.
@@ -1392,8 +1369,8 @@ test "the two sides of a gap may be in different cells, but not different places
       cache_row(Position { ..mall_spot, latitude: 51_501_196 }, the_mall),
       cache_row(Position { ..mall_spot, latitude: 51_498_664 }, "Birdcage Walk, London"),
     ])
-    write_ride("north.csv", [on_mall, "51.500560", "51.500900"])
-    write_ride("south.csv", ["51.499630", "51.499300", "51.498970"])
+    write_ride("north.csv", [on_mall, at(51_500_560), at(51_500_900)])
+    write_ride("south.csv", [at(51_499_630), at(51_499_300), at(51_498_970)])
     logs = ["north.csv: 3 labeled, 0 unresolved", "south.csv: 2 labeled, 1 unresolved"]
     expect run_offline("--bridge 5 north.csv south.csv") == CommandResult {
       exit_code: 1,
@@ -1406,7 +1383,7 @@ test "a gap isn't bridged at either end of a log, or next to a bad position" {
   with_rides(() => {
     write_cache([mall_row()])
     write_ride("monday.csv", [drifted, on_mall, drifted])
-    write_ride("tuesday.csv", [on_mall, drifted, "", on_mall, "", on_mall])
+    write_ride("tuesday.csv", [on_mall, drifted, none, on_mall, none, on_mall])
     logs = ["monday.csv: 1 labeled, 2 unresolved", "tuesday.csv: 3 labeled, 3 unresolved"]
     expect run_offline("--bridge 5 monday.csv tuesday.csv") == CommandResult {
       exit_code: 1,
@@ -1418,7 +1395,7 @@ test "a gap isn't bridged at either end of a log, or next to a bad position" {
 test "a gap isn't bridged next to no_place" {
   with_rides(() => {
     write_cache([mall_row(), cache_row(Position { ..mall_spot, latitude: 51_500_563 }, "")])
-    write_ride("monday.csv", [on_mall, "51.499600", drifted, "51.499600", drifted])
+    write_ride("monday.csv", [on_mall, at(51_499_600), drifted, at(51_499_600), drifted])
     tally = "1 labeled, 4 unresolved"
     expect run_offline("--bridge 5 monday.csv") == CommandResult {
       exit_code: 1,
@@ -1441,7 +1418,7 @@ test "a gap that the server failed in is bridged, and the failure is still repor
 
 test "--bridge needs no cache" {
   with_rides(() => {
-    write_ride("monday.csv", [""])
+    write_ride("monday.csv", [none])
     tally = "0 labeled, 1 unresolved"
     expect run_command(command("--bridge 1 monday.csv")) == CommandResult {
       stdout: "monday.csv: {tally}\nTotal: {tally}\nRequests: 0 sent, 0 saved\nBridged: 0\n",
@@ -1449,8 +1426,8 @@ test "--bridge needs no cache" {
 
     place = expected_place(0, 0)
     Peers.failures[expected_place(700, 0)] = 404
-    expect label_ride([600, 700, 600], "--bridge 1").stdout.ends_with("1 saved\nBridged: 1\n")
-    expect labels_in() == [place, place, place]
+    expect run_ride([600, 700, 600], "--bridge 1").stdout.ends_with("1 saved\nBridged: 1\n")
+    expect labels_of() == [place, place, place]
   })
 }
 
@@ -1460,9 +1437,9 @@ test "a short gap that leaves the road isn't given its place" {
   with_rides(() => {
     // These are 89 m, 111 m and 11 km from the spot that was asked about.
     write_cache([mall_row()])
-    write_ride("ride.csv", [on_mall, "51.500730", "51.500930", "51.600000", on_mall])
+    write_ride("ride.csv", [on_mall, at(51_500_730), at(51_500_930), at(51_600_000), on_mall])
     run = run_offline("--bridge 3 ride.csv")
-    expect labels_in() == [the_mall, the_mall, "no_answer", "no_answer", the_mall]
+    expect labels_of() == [the_mall, the_mall, "no_answer", "no_answer", the_mall]
     expect run.exit_code == 1 and run.stdout.ends_with("Bridged: 1\n")
   })
 }
@@ -1471,8 +1448,8 @@ test "the tolerance is measured from a stored answer's own spot, and not from it
   with_rides(() => {
     // The center is at 316, and 100 m is just under 900.
     write_cache([cache_row(north(0), "A", Clock.now())])
-    _ = label_ride([600, 950, -850, 600], "--cache places.cache --offline --bridge 2")
-    expect labels_in() == ["A", "no_answer", "A", "A"]
+    _ = run_ride([600, 950, -850, 600], "--cache places.cache --offline --bridge 2")
+    expect labels_of() == ["A", "no_answer", "A", "A"]
   })
 }
 
@@ -1485,15 +1462,15 @@ test "a stored answer only bridges a point if it was young enough at that point"
     write_cache([cache_row(north(0), "A", now - age), cache_row(north(5000), "A", now)])
     Peers.failures[expected_place(700, 0)] = 404
     options = "--cache places.cache --rate 1 --per 1h --cache-age 90m --bridge 1"
-    _ = label_ride([600, 700, 5000, 9000], options)
-    expect labels_in() == ["A", label, "A", expected_place(9000, 0)]
+    _ = run_ride([600, 700, 5000, 9000], options)
+    expect labels_of() == ["A", label, "A", expected_place(9000, 0)]
   })
 }
 
 test "an answer that expires in a gap doesn't bridge it, whichever way the date jumps" {
   with_rides(() => {
     (jump, age) = each((2h, "2h"), (-2h, "59m"))
-    write_file("ride.csv", "lat,lon\n0,0\n0.0007,0\n0.005,0\n")
+    write_ride("ride.csv", [north(0), north(700), north(5000)])
     Peers.failures[expected_place(700, 0)] = 404
 
     // The far end of the gap has the same place, freshly looked up.
@@ -1503,7 +1480,7 @@ test "an answer that expires in a gap doesn't bridge it, whichever way the date 
     run = scenarios.start_command(cached("{options} ride.csv"))
     _ = tasks.sleep(1m)
     scenarios.move_clock(jump)
-    expect run.wait_for_exit(3h) == 1 and labels_in() == [place, "no_answer", place]
+    expect run.wait_for_exit(3h) == 1 and labels_of() == [place, "no_answer", place]
   })
 }
 
@@ -1515,9 +1492,9 @@ fn traces_of(latitudes: [Int], options: Str) -> Traces {
   io.remove("labeled/ride.csv")
   write_cache([cache_row(north(0), "A", Clock.now())])
   Peers.asked = []
-  run = label_ride(latitudes, "--cache places.cache {options}")
+  run = run_ride(latitudes, "--cache places.cache {options}")
   stored = stored_rows().map(row => row[..3] + row[4..])
-  Traces { run, labels: labels_in(), asked: Peers.asked, stored }
+  Traces { run, labels: labels_of(), asked: Peers.asked, stored }
 }
 
 test "bridging changes only no_answer, and neither what's sent nor what's stored" (

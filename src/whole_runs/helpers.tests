@@ -3,7 +3,10 @@
 import csv
 import file_details
 import time
-import server/scenarios { FakeResponse, PeerRequest, Peers, peer_address, read_file, write_file }
+import server/scenarios {
+  CommandResult, FakeResponse, PeerRequest, Peers, peer_address, read_file, run_command, write_file,
+}
+import ../label { Reason }
 import ../main
 import ../position { Position, degrees_text }
 
@@ -79,6 +82,28 @@ pub const giving_up = "geotag: giving up on the server\n"
 // Returns the position that's `latitude` microdegrees north of 0,0.
 pub fn north(latitude: Int) -> Position { Position { latitude, longitude: 0 } }
 
+// Writes a log with a row for each point, whose times count from 1. None is a row with no position.
+pub fn write_ride(name: Str, points: [Position?]) {
+  var text = "time,lat,lon\n"
+  for i, point in points {
+    coordinates: Text = if point is some(at) {
+      "{degrees_text(at.latitude)},{degrees_text(at.longitude)}"
+    } else {
+      ","
+    }
+
+    text.add("{i + 1},{coordinates}\n")
+  }
+
+  write_file(name, text)
+}
+
+// Writes ride.csv with a point `north` at each of these latitudes, and runs the program on it.
+pub fn run_ride(latitudes: [Int], options: Str = "") -> CommandResult {
+  write_ride("ride.csv", latitudes.map(latitude => some(north(latitude))))
+  run_command(command("{options} ride.csv"))
+}
+
 pub const monday = """
   time,lat,lon
   08:00:00,51.507351,-0.127758
@@ -153,10 +178,25 @@ pub fn mall_row() -> Text { cache_row(mall_spot, the_mall) }
 pub fn write_cache(rows: [Text]) { write_file("places.cache", cache_header + rows.join("")) }
 
 // Returns the cells of each row after the header.
-pub fn stored_rows(path: Str = "places.cache") -> List<List<Text>> {
-  copy csv.rows(read_file(path) else panic("there's a cache"), ',')[1..]
-}
+pub fn stored_rows() -> List<List<Text>> { copy read_rows("places.cache")[1..] }
 
 // ## What a run leaves
+
+// Returns each point's place, or else its marker, from the labeled copy of the log `name`. It
+// checks that the copy has the log's own rows, in order, and each label in its proper column.
+pub fn labels_of(name: Str = "ride.csv") -> List<Text> {
+  rows = read_rows("labeled/{name}")
+  expect rows.map(row => copy row[..row.size - 2]) == read_rows(name)
+  rows[1..].map(row => {
+    label = row.last_items(2).join("")
+    is_marker = Reason.from_name(label) is not none
+    expect row.last_items(2) == if is_marker { ["", label] } else { [label, ""] }
+    label
+  })
+}
+
+fn read_rows(path: Str) -> List<List<Text>> {
+  csv.rows(read_file(path) else panic("there's no {path}"), ',')
+}
 
 pub fn mode_of(path: Path) -> Int? { file_details.metadata(path, follow: true)?.mode }
