@@ -12,13 +12,14 @@ import server/scenarios {
 import ./position { Position, degrees_text }
 import ./whole_runs/helpers {
   FewCells, Nearby, Nominatim, any_age, at_the_mall, cache_header, cache_row, cached, camden_spot,
-  command, expect_within_rate, expected_place, giving_up, labeled_at_the_mall, labeled_monday,
-  labels_of, last_june, mall_row, mall_spot, mode_of, monday, north, run_ride, stored_rows,
-  the_mall, tuesday, with_rides, write_cache, write_ride,
+  command, expect_within_rate, expected_place, giving_up, kept, labeled_at_the_mall, labeled_monday,
+  labels_of, last_june, mall_row, mall_spot, mode_of, monday, north, report, run_ride, stored_rows,
+  tally, tally_of, the_mall, tuesday, with_rides, write_cache, write_ride,
 }
 
 with scenarios, Peers = Nominatim {}
 
+// This spells out the report, which the other tests get from `report`.
 test "logs are labeled, and a later one reuses the answers for an earlier one" {
   with_rides(() => {
     expect run_command(command("rides/monday.csv rides/tuesday.csv")) == CommandResult {
@@ -45,7 +46,8 @@ test "when the server fails, every point is still written, and the exit code say
   with_rides(() => {
     set_peer("nominatim", each(:down, :stall, :drop, :status(503)))
     run = run_command(command("rides/tuesday.csv"))
-    expect run.exit_code == 1 and run.stdout.ends_with("Requests: 6 sent, 0 saved\n")
+    expect run.exit_code == 1
+      and run.stdout == report([tally("rides/tuesday.csv", unresolved: 2)], sent: 6)
     expect run.stderr.contains("geotag: no answer for 51.507526,-0.127386: ")
     expect not run.stderr.contains("as the server asked")
     expect read_file("labeled/tuesday.csv") == """
@@ -109,9 +111,8 @@ test "a row that's cut short costs only that point" {
       ),
     )
     write_file("cut.csv", ride)
-    tally = "0 labeled, {points} unresolved"
     expect run_command(command("cut.csv"))
-      == CommandResult { stdout: "cut.csv: {tally}\nTotal: {tally}\nRequests: 0 sent, 0 saved\n" }
+      == CommandResult { stdout: report([tally("cut.csv", unresolved: points)]) }
 
     expect read_file("labeled/cut.csv") == labeled
   })
@@ -122,7 +123,7 @@ test "a row with too many cells, or a quote that never closes, skips the log" {
     write_file("long.csv", each("lat,lon\n51.5\n51,5,0,1\n", "lat,lon\n51.5\n\"51.5"))
     run = run_command(command("long.csv"))
     expect run.exit_code == 1 and run.stderr.starts_with("geotag: skipped long.csv: line 3: ")
-    expect run.stdout == "Total: 0 labeled, 0 unresolved\nRequests: 0 sent, 0 saved\n"
+    expect run.stdout == report([])
     expect read_file("labeled/long.csv") is none
   })
 }
@@ -138,7 +139,7 @@ test "joined logs whose coordinates change columns are skipped, and the rest are
     reason = "line 3: another header puts the coordinates in different columns"
     expect run == CommandResult {
       exit_code: 1,
-      stdout: monday_report("1 labeled, 0 unresolved", "0 sent, 1 saved", 1),
+      stdout: report([tally("monday.csv", labeled: 1)], saved: 1, reused: 1),
       stderr: """
         geotag: skipped joined.csv: {reason}
         geotag: skipped marked.csv: {reason}
@@ -155,8 +156,9 @@ test "a later header with the same columns is only a bad position, and one headi
   with_rides(() => {
     write_file("monday.csv", "note,lat,lon\nlon,51.5,-0.1\nremark,Latitude,LNG\n,51.5,-0.1\n")
     write_cache([mall_row()])
-    expect run_command(cached("{any_age} monday.csv"))
-      == CommandResult { stdout: monday_report("2 labeled, 1 unresolved", "0 sent, 2 saved", 2) }
+    expect run_command(cached("{any_age} monday.csv")) == CommandResult {
+      stdout: report([tally("monday.csv", labeled: 2, unresolved: 1)], saved: 2, reused: 2),
+    }
 
     expect labels_of("monday.csv") == [the_mall, "bad_position", the_mall]
   })
@@ -363,17 +365,18 @@ test "requests are as far apart as --rate and --per say, and no further" {
 
 test "--cache-cells is how many cells are remembered" {
   with_rides(() => {
-    (options, counts) = each(("--cache-cells 2", "4 sent, 0"), ("--cache-cells 3", "3 sent, 1"))
-    expect run_ride([0, 1000, 2000, 0], options).stdout.ends_with("Requests: {counts} saved\n")
+    (options, sent, saved) = each(("--cache-cells 2", 4, 0), ("--cache-cells 3", 3, 1))
+    expect run_ride([0, 1000, 2000, 0], options).stdout
+      == report([tally("ride.csv", labeled: 4)], sent, saved)
   })
 }
 
 test "--cache-age is how long an answer is remembered" {
   with_rides(() => {
     // At one request an hour, the ride comes back to its first cell after two hours.
-    (age, counts) = each(("119m", "4 sent, 0"), ("121m", "3 sent, 1"))
+    (age, sent, saved) = each(("119m", 4, 0), ("121m", 3, 1))
     run = run_ride([0, 1000, 2000, 0], "--rate 1 --per 1h --cache-age {age}")
-    expect run.stdout.ends_with("Requests: {counts} saved\n")
+    expect run.stdout == report([tally("ride.csv", labeled: 4)], sent, saved)
   })
 }
 
@@ -388,8 +391,9 @@ test "the cache keeps a million cells for 30 days, unless it's told otherwise" {
 test "--tolerance sets the size of a cell" {
   with_rides(() => {
     // These points are 66 m apart. A cell is 63 m high for 90 m, and 70 m high for 100 m.
-    (options, counts) = each(("--tolerance 90", "2 sent, 0"), ("--tolerance 100", "1 sent, 1"))
-    expect run_ride([0, 600], options).stdout.ends_with("Requests: {counts} saved\n")
+    (options, sent, saved) = each(("--tolerance 90", 2, 0), ("--tolerance 100", 1, 1))
+    expect run_ride([0, 600], options).stdout
+      == report([tally("ride.csv", labeled: 2)], sent, saved)
   })
 }
 
@@ -410,7 +414,8 @@ test "each point gets its own cell's place, for one request a cell" (ride: Ride)
     cells = Set.of(places).size
     expect labels_of() == places
     expect run.exit_code == 0 and Peers.arrivals.size == cells
-    expect run.stdout.ends_with("Requests: {cells} sent, {ride.size - cells} saved\n")
+    expect run.stdout
+      == report([tally("ride.csv", labeled: ride.size)], sent: cells, saved: ride.size - cells)
     expect_within_rate()
   })
 }
@@ -440,13 +445,7 @@ test "an outage doesn't wipe the labels of an earlier run" {
     run = run_command(command("monday.csv indoor.csv"))
     expect read_file("labeled/monday.csv") == labeled_at_the_mall
     expect run.exit_code == 1
-    expect run.stdout == """
-      monday.csv: kept the earlier labeled log
-      indoor.csv: 0 labeled, 1 unresolved
-      Total: 0 labeled, 1 unresolved
-      Requests: 3 sent, 0 saved
-
-      """
+    expect run.stdout == report([kept("monday.csv"), tally("indoor.csv", unresolved: 1)], sent: 3)
   })
 }
 
@@ -464,12 +463,7 @@ test "even in an outage, a labeled log is replaced if the ride has changed or it
       == "time,lat,lon,place,unresolved\n1,51.5,-0.1,,no_answer\n{time},51.5,-0.1,,no_answer\n"
 
     expect run.exit_code == 1
-    expect run.stdout == """
-      monday.csv: 0 labeled, 2 unresolved
-      Total: 0 labeled, 2 unresolved
-      Requests: 3 sent, 0 saved
-
-      """
+    expect run.stdout == report([tally("monday.csv", unresolved: 2)], sent: 3)
   })
 }
 
@@ -479,13 +473,7 @@ test "a server that knows nothing doesn't wipe the labels of an earlier run" {
     Peers.unknown.extend(["51.507526 -0.127386", "51.508159 -0.127386"])
     expect run_command(cached("rides/monday.csv")) == CommandResult {
       exit_code: 1,
-      stdout: """
-        rides/monday.csv: kept the earlier labeled log
-        Total: 0 labeled, 0 unresolved
-        Requests: 2 sent, 1 saved
-        Cache: 0 reused, 2 added
-
-        """,
+      stdout: report([kept("rides/monday.csv")], sent: 2, saved: 1, reused: 0, added: 2),
     }
 
     expect read_file("labeled/monday.csv") == labeled_monday
@@ -510,8 +498,7 @@ test "stored no_place answers don't wipe them either, even if they leave no more
     write_cache([first_row, cache_row(camden_spot, "")])
     expect run_command(cached("{any_age} {options} monday.csv")) == CommandResult {
       exit_code: 1,
-      stdout: "monday.csv: kept the earlier labeled log\nTotal: 0 labeled, 0 unresolved\n"
-        + "Requests: 0 sent, {reused} saved\nCache: {reused} reused, 0 added\n",
+      stdout: report([kept("monday.csv")], saved: reused, reused: reused),
     }
 
     expect read_file("labeled/monday.csv") == earlier
@@ -523,8 +510,9 @@ test "a server that knows part of a ride replaces its labels" {
     write_file("monday.csv", mall_and_camden)
     write_file("labeled/monday.csv", labeled_mall_and_camden("\"{the_mall}\",", "Camden,"))
     write_cache([mall_row(), cache_row(camden_spot, "")])
-    expect run_command(cached("{any_age} monday.csv"))
-      == CommandResult { stdout: monday_report("1 labeled, 1 unresolved", "0 sent, 2 saved", 2) }
+    expect run_command(cached("{any_age} monday.csv")) == CommandResult {
+      stdout: report([tally("monday.csv", labeled: 1, unresolved: 1)], saved: 2, reused: 2),
+    }
 
     expect labels_of("monday.csv") == [the_mall, "no_place"]
   })
@@ -539,14 +527,11 @@ test "no_place replaces a labeled log that has no place, or whose ride has chang
     write_file("labeled/changed.csv", labeled.replace("\n2,", "\n3,"))
     write_cache([cache_row(mall_spot, ""), cache_row(camden_spot, "")])
     expect run_command(cached("{any_age} ferry.csv changed.csv")) == CommandResult {
-      stdout: """
-        ferry.csv: 0 labeled, 2 unresolved
-        changed.csv: 0 labeled, 2 unresolved
-        Total: 0 labeled, 4 unresolved
-        Requests: 0 sent, 4 saved
-        Cache: 4 reused, 0 added
-
-        """,
+      stdout: report(
+        [tally("ferry.csv", unresolved: 2), tally("changed.csv", unresolved: 2)],
+        saved: 4,
+        reused: 4,
+      ),
     }
 
     expect labels_of("ferry.csv") == ["no_place", "no_place"]
@@ -607,9 +592,10 @@ test "over any runs, a ride's labeled log is the latest, unless that loses answe
       expect read_file("labeled/ride.csv") == best
       expect run.exit_code == if unanswered == 0 and not is_kept { 0 } else { 1 }
 
-      tally = if is_kept { "0 labeled, 0" } else { "{places} labeled, {4 - places}" }
-      line = if is_kept { "kept the earlier labeled log" } else { "{tally} unresolved" }
-      expect run.stdout.starts_with("ride.csv: {line}\nTotal: {tally} unresolved\n")
+      line = if is_kept { kept("ride.csv") } else { tally("ride.csv", places, 4 - places) }
+      sent = rerun.cells.sum(cell => if cell is :a_failure { 3 } else { 1 })
+      saved = if rerun.cells[0] is :a_failure { 0 } else { 1 }
+      expect run.stdout == report([line], sent, saved)
     }
   })
 }
@@ -661,8 +647,7 @@ test "a run gives up on a server that fails its first three lookups" {
     set_peer("nominatim", :down)
     started = Clock.now()
     run = run_ride([0, 1000, 2000, 3000, 4000])
-    tally = "0 labeled, 5 unresolved"
-    expect run.stdout == "ride.csv: {tally}\nTotal: {tally}\nRequests: 9 sent, 0 saved\n"
+    expect run.stdout == report([tally("ride.csv", unresolved: 5)], sent: 9)
     expect run.exit_code == 1 and run.stderr.lines().size == 4 and run.stderr.ends_with(giving_up)
 
     // That's the first gap, and the waits after eight of the nine failures.
@@ -677,7 +662,8 @@ test "a run that has given up still keeps an earlier labeled log" {
     set_peer("nominatim", :down)
     run = run_command(command("first.csv rides/monday.csv"))
     expect run.exit_code == 1 and run.stderr.count(giving_up) == 1
-    expect run.stdout.contains("rides/monday.csv: kept the earlier labeled log\n")
+    expect run.stdout
+      == report([tally("first.csv", unresolved: 3), kept("rides/monday.csv")], sent: 9)
     expect read_file("labeled/monday.csv") == labeled_monday
   })
 }
@@ -725,7 +711,8 @@ test "a run gives up exactly if its first three lookups fail, in whichever logs 
 
     sent = asked.sum(outcome => outcome.attempts)
     failed = asked.count(outcome => outcome.marker == "no_answer")
-    expect run.stdout.ends_with("Requests: {sent} sent, {asked.size - failed} saved\n")
+    expect run.stdout
+      == report([tally_of("a.csv"), tally_of("b.csv")], sent, saved: asked.size - failed)
     expect Peers.arrivals.size == sent and ended - Peers.arrivals[sent - 1] < 250ms
     expect run.stderr.count(giving_up) == if gives_up { 1 } else { 0 }
     expect run.stderr.lines().size == failed + if gives_up { 1 } else { 0 }
@@ -739,8 +726,7 @@ test "a run gives up on a server that answers once and then only fails" {
     latitudes = List.filled_by(30, i => i * 1000)
     for latitude in latitudes[1..] { Peers.failures[expected_place(latitude, 0)] = 503 }
     run = run_ride(latitudes)
-    tally = "1 labeled, 29 unresolved"
-    expect run.stdout == "ride.csv: {tally}\nTotal: {tally}\nRequests: 61 sent, 0 saved\n"
+    expect run.stdout == report([tally("ride.csv", labeled: 1, unresolved: 29)], sent: 61)
     expect run.exit_code == 1 and run.stderr.lines().size == 21 and run.stderr.ends_with(giving_up)
   })
 }
@@ -752,7 +738,8 @@ test "a cell that fails again counts again, however few cells the ride has" {
     for _ in 0..5 { latitudes.extend([1000, 2000, 3000, 4000, 5000, 6000, 7000]) }
     for latitude in latitudes[1..] { Peers.failures[expected_place(latitude, 0)] = 503 }
     run = run_ride(latitudes)
-    expect run.stdout.ends_with("Requests: 61 sent, 0 saved\n") and run.stderr.ends_with(giving_up)
+    expect run.stdout == report([tally("ride.csv", labeled: 1, unresolved: 35)], sent: 61)
+    expect run.stderr.ends_with(giving_up)
   })
 }
 
@@ -803,7 +790,8 @@ test "a known server is given up on exactly after twenty lookups in a row that f
 
     failed = asked.count(outcome => outcome.marker == "no_answer")
     saved = asked.size - failed + cells.size
-    expect run.exit_code == 1 and run.stdout.ends_with("Requests: {sent} sent, {saved} saved\n")
+    expect run.exit_code == 1
+    expect run.stdout == report([tally_of("a.csv"), tally_of("b.csv")], sent, saved)
     expect run.stderr.count(giving_up) == if has_given_up { 1 } else { 0 }
     expect run.stderr.lines().size == failed + if has_given_up { 1 } else { 0 }
   })
@@ -949,7 +937,16 @@ test "each answer is stored with the server as it was typed, and no failure is" 
     run = run_command(
       command("--server {server} --cache {path} rides/monday.csv rides/tuesday.csv")
     )
-    expect run.stdout.ends_with("Requests: 3 sent, 2 saved\nCache: 0 reused, 2 added\n")
+    expect run.stdout == report(
+      [
+        tally("rides/monday.csv", labeled: 2, unresolved: 2),
+        tally("rides/tuesday.csv", labeled: 1, unresolved: 1),
+      ],
+      sent: 3,
+      saved: 2,
+      reused: 0,
+      added: 2,
+    )
 
     times = Peers.arrivals.map(arrival => time.Timestamp.of(arrival.round_down(1s)))
     expect read_file(path) == """
@@ -1026,7 +1023,16 @@ test "tomorrow's run asks only about new cells, and only adds rows" {
     before = read_file("places.cache") else panic("there's a cache")
     _ = tasks.sleep(24h)
     run = run_command(cached("rides/monday.csv rides/tuesday.csv"))
-    expect run.stdout.ends_with("Requests: 1 sent, 4 saved\nCache: 4 reused, 1 added\n")
+    expect run.stdout == report(
+      [
+        tally("rides/monday.csv", labeled: 3, unresolved: 1),
+        tally("rides/tuesday.csv", labeled: 1, unresolved: 1),
+      ],
+      sent: 1,
+      saved: 4,
+      reused: 4,
+      added: 1,
+    )
     expect read_file("labeled/monday.csv") == labeled_monday
     expect read_file("places.cache")?.starts_with(before) == true and stored_rows().size == 3
   })
@@ -1047,10 +1053,6 @@ fn run_at_the_mall(rows: [Text], options: Str = "", more: [Position?] = []) -> C
   run_command(cached("{any_age} {options} monday.csv"))
 }
 
-fn monday_report(tally: Str, requests: Str, reused: Int) -> Text {
-  "monday.csv: {tally}\nTotal: {tally}\nRequests: {requests}\nCache: {reused} reused, 0 added\n"
-}
-
 // An address that only differs from the fake server's at its start.
 fn other_server() -> Text { "x{peer_address("nominatim")}" }
 
@@ -1058,8 +1060,9 @@ fn mall_rows() -> List<Text> { [mall_row(), cache_row(camden_spot, "")] }
 
 test "stored answers label a ride without the server" {
   with_rides(() => {
-    expect run_at_the_mall(mall_rows(), more: [none])
-      == CommandResult { stdout: monday_report("2 labeled, 2 unresolved", "0 sent, 3 saved", 3) }
+    expect run_at_the_mall(mall_rows(), more: [none]) == CommandResult {
+      stdout: report([tally("monday.csv", labeled: 2, unresolved: 2)], saved: 3, reused: 3),
+    }
 
     expect labels_of("monday.csv")
       == ["The Mall, London", "The Mall, London", "no_place", "bad_position"]
@@ -1074,7 +1077,8 @@ test "a row isn't used if it's another server's, too old or in the future" {
       cache_row(mall_spot, "In the future", last_june + 174 * 365 * 24h),
       cache_row(camden_spot, "Camden"),
     ])
-    expect run.stdout == monday_report("1 labeled, 2 unresolved", "3 sent, 1 saved", 1)
+    expect run.stdout
+      == report([tally("monday.csv", labeled: 1, unresolved: 2)], sent: 3, saved: 1, reused: 1)
     expect run.exit_code == 1 and run.stderr.contains("no answer") and stored_rows().size == 4
   })
 }
@@ -1087,8 +1091,9 @@ test "a cell's newest row wins, and the later one on a tie" {
       cache_row(camden_spot, "Camden"),
       cache_row(camden_spot, ""),
     ])
-    expect run
-      == CommandResult { stdout: monday_report("2 labeled, 1 unresolved", "0 sent, 3 saved", 3) }
+    expect run == CommandResult {
+      stdout: report([tally("monday.csv", labeled: 2, unresolved: 1)], saved: 3, reused: 3),
+    }
   })
 }
 
@@ -1098,7 +1103,8 @@ test "a stored answer expires during a run, though it has just been reused" {
     write_cache([cache_row(north(0), "Old", Clock.now() - 10h)])
     options = "--cache places.cache --rate 1 --per 1h --cache-age 690m"
     run = run_ride([0, 1000, 0, 2000, 0, 0], options)
-    expect run.stdout.ends_with("Requests: 3 sent, 3 saved\nCache: 2 reused, 3 added\n")
+    expect run.stdout
+      == report([tally("ride.csv", labeled: 6)], sent: 3, saved: 3, reused: 2, added: 3)
     expect labels_of()[2] == "Old" and labels_of()[4] == expected_place(0, 0)
   })
 }
@@ -1122,7 +1128,8 @@ test "stored answers only put off giving up, and are still used once the run has
     write_cache([cache_row(north(0), "A", now), cache_row(north(22_000), "B", now)])
     set_peer("nominatim", each(:down, :stall, :drop, :status(429), :status(500)))
     run = run_ride(List.filled_by(23, i => i * 1000) + [0], "--cache places.cache")
-    expect run.stdout.ends_with("Requests: 60 sent, 3 saved\nCache: 3 reused, 0 added\n")
+    expect run.stdout
+      == report([tally("ride.csv", labeled: 3, unresolved: 21)], sent: 60, saved: 3, reused: 3)
     expect run.exit_code == 1 and run.stderr.ends_with(giving_up)
     expect labels_of().join(" ") == "A {"no_answer ".repeat(21)}B A"
   })
@@ -1144,7 +1151,8 @@ test "a row makes the server known exactly if it's usable as the run starts, whe
     set_peer("nominatim", :status(400))
     options = "--cache places.cache --cache-age 1h --cache-cells 1 --rate 1 --per 1m"
     run = run_ride(List.filled_by(25, i => i * 1000), options)
-    expect run.stdout.contains("Requests: {if is_usable { 25 } else { 3 }} sent, 0 saved\n")
+    sent = if is_usable { 25 } else { 3 }
+    expect run.stdout == report([tally("ride.csv", unresolved: 25)], sent, reused: 0)
     expect run.stderr.contains(giving_up) == not is_usable
   })
 }
@@ -1155,17 +1163,17 @@ test "three cells that always fail don't block a new ride, once the rest of thei
     write_ride("old.csv", points[..10])
     write_ride("new.csv", points[10..])
     for cell in [2, 5, 8] { Peers.failures[expected_place(cell * 1000, 0)] = 400 }
-    expect run_command(cached("old.csv")).stdout.ends_with("Cache: 0 reused, 7 added\n")
+    expect run_command(cached("old.csv")).stdout
+      == report([tally("old.csv", labeled: 7, unresolved: 3)], sent: 10, reused: 0, added: 7)
 
     run = run_command(cached("old.csv new.csv"))
-    expect run.stdout == """
-      old.csv: 7 labeled, 3 unresolved
-      new.csv: 5 labeled, 0 unresolved
-      Total: 12 labeled, 3 unresolved
-      Requests: 8 sent, 7 saved
-      Cache: 7 reused, 5 added
-
-      """
+    expect run.stdout == report(
+      [tally("old.csv", labeled: 7, unresolved: 3), tally("new.csv", labeled: 5)],
+      sent: 8,
+      saved: 7,
+      reused: 7,
+      added: 5,
+    )
     expect run.exit_code == 1 and not run.stderr.contains(giving_up)
   })
 }
@@ -1176,11 +1184,10 @@ test "an offline run sends nothing, says nothing and doesn't wait" {
   with_rides(() => {
     write_cache([cache_row(north(5000), "A", Clock.now())])
     started = Clock.now()
-    tally = "1 labeled, 5 unresolved"
     options = "--cache places.cache --offline --cache-cells 1 --rate 1 --per 1h"
     expect run_ride([0, 1000, 2000, 3000, 4000, 5000], options) == CommandResult {
       exit_code: 1,
-      stdout: "ride.csv: {tally}\nTotal: {tally}\nRequests: 0 sent, 1 saved\nCache: 1 reused, 0 added\n",
+      stdout: report([tally("ride.csv", labeled: 1, unresolved: 5)], saved: 1, reused: 1),
     }
 
     expect Peers.arrivals.is_empty() and Clock.now() - started < 1s
@@ -1190,16 +1197,8 @@ test "an offline run sends nothing, says nothing and doesn't wait" {
 test "an offline run keeps a better labeled log" {
   with_rides(() => {
     expect run_at_the_mall(mall_rows(), more: [none]).exit_code == 0
-    expect run_at_the_mall(mall_rows(), "--offline --tolerance 10", more: [none]) == CommandResult {
-      exit_code: 1,
-      stdout: """
-        monday.csv: kept the earlier labeled log
-        Total: 0 labeled, 0 unresolved
-        Requests: 0 sent, 0 saved
-        Cache: 0 reused, 0 added
-
-        """,
-    }
+    expect run_at_the_mall(mall_rows(), "--offline --tolerance 10", more: [none])
+      == CommandResult { exit_code: 1, stdout: report([kept("monday.csv")], reused: 0) }
   })
 }
 
@@ -1210,7 +1209,7 @@ test "--cache-cells keeps the newest cells, and a cut row is never used" {
     (last_row, options) = each((camden[..], "--cache-cells 1"), (camden.trim_suffix("en\n"), ""))
     expect run_at_the_mall([mall, last_row], "--offline {options}") == CommandResult {
       exit_code: 1,
-      stdout: monday_report("2 labeled, 1 unresolved", "0 sent, 2 saved", 2),
+      stdout: report([tally("monday.csv", labeled: 2, unresolved: 1)], saved: 2, reused: 2),
     }
   })
 }
@@ -1248,7 +1247,7 @@ test "a point gets the newest usable row in its cell, if that's among the newest
     expected = latitudes.map(latitude => Text(newest.get(latitude.floor_div(633)) else "no_answer"))
     reused = expected.count(label => label != "no_answer")
     expect labels_of() == expected and read_file("places.cache") == cache_header + rows.join("")
-    expect run.stdout.ends_with("0 sent, {reused} saved\nCache: {reused} reused, 0 added\n")
+    expect run.stdout == report([tally_of("ride.csv")], saved: reused, reused: reused)
     expect run.exit_code == if reused == latitudes.size { 0 } else { 1 }
   })
 }
@@ -1330,35 +1329,26 @@ fn run_offline(arguments: Str) -> CommandResult {
   run_command(cached("{any_age} --offline {arguments}"))
 }
 
-// The report of an offline run, in which each saved point is a reused one.
-fn offline_report(logs: [Str], total: Str, reused: Int, bridged: Int) -> Text {
-  "{logs.join("\n")}\nTotal: {total}\nRequests: 0 sent, {reused} saved\n"
-    + "Cache: {reused} reused, 0 added\nBridged: {bridged}\n"
-}
-
 test "short gaps are bridged, and a later run that bridges less keeps those labels" {
   with_rides(() => {
     write_cache([mall_row()])
     write_ride("monday.csv", [on_mall, drifted, on_mall, drifted, drifted, on_mall])
-    tally = "6 labeled, 0 unresolved"
-    expect run_offline("--bridge 2 monday.csv")
-      == CommandResult { stdout: offline_report(["monday.csv: {tally}"], tally, 3, bridged: 3) }
+    fully_bridged = report([tally("monday.csv", labeled: 6)], saved: 3, reused: 3, bridged: 3)
+    expect run_offline("--bridge 2 monday.csv") == CommandResult { stdout: fully_bridged }
 
     expect read_file("labeled/monday.csv")?.lines()[2] == "2,51.500260,-0.100200,\"{the_mall}\","
 
     write_ride("tuesday.csv", [on_mall, drifted, drifted, on_mall, drifted, on_mall])
-    logs = ["monday.csv: kept the earlier labeled log", "tuesday.csv: 4 labeled, 2 unresolved"]
-    expect run_offline("--bridge 1 monday.csv tuesday.csv") == CommandResult {
-      exit_code: 1,
-      stdout: offline_report(logs, "4 labeled, 2 unresolved", 6, bridged: 1),
-    }
+    logs = [kept("monday.csv"), tally("tuesday.csv", labeled: 4, unresolved: 2)]
+    expect run_offline("--bridge 1 monday.csv tuesday.csv")
+      == CommandResult { exit_code: 1, stdout: report(logs, saved: 6, reused: 6, bridged: 1) }
 
     expect labels_of("monday.csv") == [the_mall, the_mall, the_mall, the_mall, the_mall, the_mall]
     expect labels_of("tuesday.csv")
       == [the_mall, "no_answer", "no_answer", the_mall, the_mall, the_mall]
 
     // Once it's bridged, the new log is as good as the earlier one.
-    expect run_offline("--bridge 2 monday.csv").stdout.starts_with("monday.csv: {tally}\n")
+    expect run_offline("--bridge 2 monday.csv").stdout == fully_bridged
   })
 }
 
@@ -1371,11 +1361,9 @@ test "the two sides of a gap may be in different cells, but not different places
     ])
     write_ride("north.csv", [on_mall, at(51_500_560), at(51_500_900)])
     write_ride("south.csv", [at(51_499_630), at(51_499_300), at(51_498_970)])
-    logs = ["north.csv: 3 labeled, 0 unresolved", "south.csv: 2 labeled, 1 unresolved"]
-    expect run_offline("--bridge 5 north.csv south.csv") == CommandResult {
-      exit_code: 1,
-      stdout: offline_report(logs, "5 labeled, 1 unresolved", 4, bridged: 1),
-    }
+    logs = [tally("north.csv", labeled: 3), tally("south.csv", labeled: 2, unresolved: 1)]
+    expect run_offline("--bridge 5 north.csv south.csv")
+      == CommandResult { exit_code: 1, stdout: report(logs, saved: 4, reused: 4, bridged: 1) }
   })
 }
 
@@ -1384,11 +1372,12 @@ test "a gap isn't bridged at either end of a log, or next to a bad position" {
     write_cache([mall_row()])
     write_ride("monday.csv", [drifted, on_mall, drifted])
     write_ride("tuesday.csv", [on_mall, drifted, none, on_mall, none, on_mall])
-    logs = ["monday.csv: 1 labeled, 2 unresolved", "tuesday.csv: 3 labeled, 3 unresolved"]
-    expect run_offline("--bridge 5 monday.csv tuesday.csv") == CommandResult {
-      exit_code: 1,
-      stdout: offline_report(logs, "4 labeled, 5 unresolved", 4, bridged: 0),
-    }
+    logs = [
+      tally("monday.csv", labeled: 1, unresolved: 2),
+      tally("tuesday.csv", labeled: 3, unresolved: 3),
+    ]
+    expect run_offline("--bridge 5 monday.csv tuesday.csv")
+      == CommandResult { exit_code: 1, stdout: report(logs, saved: 4, reused: 4, bridged: 0) }
   })
 }
 
@@ -1396,10 +1385,14 @@ test "a gap isn't bridged next to no_place" {
   with_rides(() => {
     write_cache([mall_row(), cache_row(Position { ..mall_spot, latitude: 51_500_563 }, "")])
     write_ride("monday.csv", [on_mall, at(51_499_600), drifted, at(51_499_600), drifted])
-    tally = "1 labeled, 4 unresolved"
     expect run_offline("--bridge 5 monday.csv") == CommandResult {
       exit_code: 1,
-      stdout: offline_report(["monday.csv: {tally}"], tally, 3, bridged: 0),
+      stdout: report(
+        [tally("monday.csv", labeled: 1, unresolved: 4)],
+        saved: 3,
+        reused: 3,
+        bridged: 0,
+      ),
     }
   })
 }
@@ -1411,7 +1404,7 @@ test "a gap that the server failed in is bridged, and the failure is still repor
     write_ride("monday.csv", [on_mall, drifted, drifted, on_mall])
     run = run_command(cached("{any_age} --bridge 2 monday.csv"))
     expect run.stdout
-      == monday_report("4 labeled, 0 unresolved", "3 sent, 2 saved", 2) + "Bridged: 2\n"
+      == report([tally("monday.csv", labeled: 4)], sent: 3, saved: 2, reused: 2, bridged: 2)
     expect run.exit_code == 0 and run.stderr.contains("no answer")
   })
 }
@@ -1419,14 +1412,13 @@ test "a gap that the server failed in is bridged, and the failure is still repor
 test "--bridge needs no cache" {
   with_rides(() => {
     write_ride("monday.csv", [none])
-    tally = "0 labeled, 1 unresolved"
-    expect run_command(command("--bridge 1 monday.csv")) == CommandResult {
-      stdout: "monday.csv: {tally}\nTotal: {tally}\nRequests: 0 sent, 0 saved\nBridged: 0\n",
-    }
+    expect run_command(command("--bridge 1 monday.csv"))
+      == CommandResult { stdout: report([tally("monday.csv", unresolved: 1)], bridged: 0) }
 
     place = expected_place(0, 0)
     Peers.failures[expected_place(700, 0)] = 404
-    expect run_ride([600, 700, 600], "--bridge 1").stdout.ends_with("1 saved\nBridged: 1\n")
+    expect run_ride([600, 700, 600], "--bridge 1").stdout
+      == report([tally("ride.csv", labeled: 3)], sent: 2, saved: 1, bridged: 1)
     expect labels_of() == [place, place, place]
   })
 }
@@ -1440,7 +1432,9 @@ test "a short gap that leaves the road isn't given its place" {
     write_ride("ride.csv", [on_mall, at(51_500_730), at(51_500_930), at(51_600_000), on_mall])
     run = run_offline("--bridge 3 ride.csv")
     expect labels_of() == [the_mall, the_mall, "no_answer", "no_answer", the_mall]
-    expect run.exit_code == 1 and run.stdout.ends_with("Bridged: 1\n")
+    expect run.exit_code == 1
+    expect run.stdout
+      == report([tally("ride.csv", labeled: 3, unresolved: 2)], saved: 2, reused: 2, bridged: 1)
   })
 }
 
@@ -1523,11 +1517,11 @@ test "bridging changes only no_answer, and neither what's sent nor what's stored
       expect (F64(latitudes[i]) / 1e6 - spot).abs() * 110_574.0 <= 100.0
     }
 
-    left = bridged.labels.count(label => label == "no_answer")
-    tally = "{ride.size - left} labeled, {left} unresolved"
-    counts = plain.run.stdout.lines()[2..].join("\n")
-    expect bridged.run.stdout == "ride.csv: {tally}\nTotal: {tally}\n{counts}\nBridged: {changed}\n"
-    expect bridged.run.exit_code == if left == 0 { 0 } else { 1 }
+    // The lines on requests and the cache are as they were without --bridge.
+    lines = bridged.run.stdout.lines()
+    expect lines[..2] == report([tally_of("ride.csv")]).lines()[..2]
+    expect lines[2..] == plain.run.stdout.lines()[2..] + ["Bridged: {changed}"]
+    expect bridged.run.exit_code == if bridged.labels.has("no_answer") { 1 } else { 0 }
   })
 }
 

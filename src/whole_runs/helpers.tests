@@ -189,14 +189,59 @@ pub fn labels_of(name: Str = "ride.csv") -> List<Text> {
   expect rows.map(row => copy row[..row.size - 2]) == read_rows(name)
   rows[1..].map(row => {
     label = row.last_items(2).join("")
-    is_marker = Reason.from_name(label) is not none
-    expect row.last_items(2) == if is_marker { ["", label] } else { [label, ""] }
+    expect row.last_items(2) == if is_marker(label) { ["", label] } else { [label, ""] }
     label
   })
 }
+
+fn is_marker(label: Str) -> Bool { Reason.from_name(label) is not none }
 
 fn read_rows(path: Str) -> List<List<Text>> {
   csv.rows(read_file(path) else panic("there's no {path}"), ',')
 }
 
 pub fn mode_of(path: Path) -> Int? { file_details.metadata(path, follow: true)?.mode }
+
+// ## What a run prints
+
+// What the report says about one log.
+pub data ReportLine { name: Text, is_kept: Bool = false, labeled: Int = 0, unresolved: Int = 0 }
+
+pub fn kept(name: Str) -> ReportLine { ReportLine { name, is_kept: true } }
+
+pub fn tally(name: Str, labeled: Int = 0, unresolved: Int = 0) -> ReportLine {
+  ReportLine { name, labeled, unresolved }
+}
+
+// Returns the line that goes with the labels that were saved for the log `name`.
+pub fn tally_of(name: Str) -> ReportLine {
+  labels = labels_of(name)
+  unresolved = labels.count(label => is_marker(label))
+  tally(name, labels.size - unresolved, unresolved)
+}
+
+// Returns all of a run's standard output. Pass `reused` if it has --cache, and `bridged` if it has
+// --bridge.
+pub fn report(
+  logs: [ReportLine],
+  sent: Int = 0,
+  saved: Int = 0,
+  reused: Int? = none,
+  added: Int = 0,
+  bridged: Int? = none,
+) -> Text {
+  total = tally("Total", logs.sum(log => log.labeled), logs.sum(log => log.unresolved))
+  var text = ""
+  for line in logs + [total] {
+    if line.is_kept {
+      text.add("{line.name}: kept the earlier labeled log\n")
+    } else {
+      text.add("{line.name}: {line.labeled} labeled, {line.unresolved} unresolved\n")
+    }
+  }
+
+  text.add("Requests: {sent} sent, {saved} saved\n")
+  if reused is some(count) { text.add("Cache: {count} reused, {added} added\n") }
+  if bridged is some(count) { text.add("Bridged: {count}\n") }
+  text
+}
