@@ -11,10 +11,11 @@ import server/scenarios {
 }
 import ./position { Position, degrees_text }
 import ./whole_runs/helpers {
-  FewCells, Nearby, Nominatim, any_age, at_the_mall, cache_header, cache_row, cached, camden_spot,
-  command, expect_within_rate, expected_place, giving_up, kept, labeled_at_the_mall, labeled_monday,
-  labels_of, last_june, mall_row, mall_spot, mode_of, monday, north, report, run_ride, stored_rows,
-  tally, tally_of, the_mall, tuesday, with_rides, write_cache, write_ride,
+  FewCells, Nearby, Nominatim, any_age, at_each_file_operation, at_the_mall, cache_header,
+  cache_row, cached, camden_spot, command, expect_within_rate, expected_place, giving_up, kept,
+  labeled_at_the_mall, labeled_monday, labels_of, last_june, mall_row, mall_spot, mode_of, monday,
+  north, report, run_ride, stored_rows, tally, tally_of, the_mall, tuesday, with_rides, write_cache,
+  write_ride,
 }
 
 with scenarios, Peers = Nominatim {}
@@ -603,10 +604,7 @@ test "over any runs, a ride's labeled log is the latest, unless that loses answe
 test "a run that finds no place doesn't wipe the labels that another saves just before it" {
   with_rides(() => {
     write_cache([])
-    operation = each(1..=80)
-    (offline, online) = sim.pause_at_file_operation(
-      operation,
-      1m,
+    (offline, online) = at_each_file_operation(
       () => run_command(cached("--offline rides/monday.csv")),
       _ => {
         run = scenarios.start_command(command("rides/monday.csv"))
@@ -615,7 +613,6 @@ test "a run that finds no place doesn't wipe the labels that another saves just 
       },
     )
 
-    if operation == 80 { expect online is none }  // So no operation was left out.
     expect offline.exit_code == 1
     if online is some(run) {
       expect run.wait_for_exit(1m) == 0 and read_file("labeled/monday.csv") == labeled_monday
@@ -874,17 +871,13 @@ test "at no moment of the save can anyone else open a private ride's new copy" {
     file_details.chmod("rides/monday.csv", 0o600)
     io.make_folders("labeled")
     if each(false, true) { write_file("labeled/monday.csv", labeled_at_the_mall) }
-    operation = each(1..=60)
-    (run, exposed) = sim.pause_at_file_operation(
-      operation,
-      1m,
+    (run, exposed) = at_each_file_operation(
       () => run_command(command("rides/monday.csv")),
       _ => io.list_names("labeled").filter(name => {
         mode_of("labeled/{name}") != 0o600 and read_file("labeled/{name}") != labeled_at_the_mall
       }),
     )
 
-    if operation == 60 { expect exposed is none }  // So no operation was left out.
     if exposed is some(names) { expect names.is_empty() }
     expect run.exit_code == 0 and mode_of("labeled/monday.csv") == 0o600
   })
@@ -895,10 +888,7 @@ test "at no moment can anyone else open a new copy, even if an earlier one goes 
     io.make_folders("labeled")
     has_earlier = each(false, true)
     if has_earlier { io.save_private("labeled/monday.csv", labeled_at_the_mall) }
-    operation = each(1..=80)
-    (run, exposed) = sim.pause_at_file_operation(
-      operation,
-      1m,
+    (run, exposed) = at_each_file_operation(
       () => run_command(command("rides/monday.csv")),
       _ => {
         if read_file("labeled/monday.csv") == labeled_at_the_mall {
@@ -909,7 +899,6 @@ test "at no moment can anyone else open a new copy, even if an earlier one goes 
       },
     )
 
-    if operation == 80 { expect exposed is none }  // So no operation was left out.
     if exposed is some(names) { expect names.is_empty() }
     expect exposed_copies().is_empty()
 
@@ -1265,15 +1254,11 @@ test "a run that's killed at any point loses one answer at most, and never shows
   with_rides(() => {
     is_new = each(false, true)
     if not is_new { write_cache(["http://cut,1,"]) }
-    operation = each(1..=110)
-    (_, was_killed) = sim.pause_at_file_operation(
-      operation,
-      1m,
+    _ = at_each_file_operation(
       () => scenarios.start_command(cached("rides/monday.csv")).wait_for_exit(1m),
       caller => sim.kill(caller),
     )
 
-    if operation == 110 { expect was_killed is none }  // So no operation was left out.
     if read_file("places.cache") is some(text) and (is_new or text.contains("51.5")) {
       expect mode_of("places.cache") == 0o600
     }

@@ -2,6 +2,7 @@
 // server.
 import csv
 import file_details
+import sim
 import time
 import server/scenarios {
   CommandResult, FakeResponse, PeerRequest, Peers, peer_address, read_file, run_command, write_file,
@@ -76,6 +77,27 @@ pub fn command(arguments: Str, out: Str = "labeled") -> Text {
 pub fn cached(arguments: Str) -> Text { command("--cache places.cache {arguments}") }
 
 pub const giving_up = "geotag: giving up on the server\n"
+
+// Tries the rest of the test once for each of `run`'s file operations, with `interfere` called just
+// before that one, and then once more undisturbed. Returns both results, the second of which is
+// none that last time. `interfere` is given the paused process.
+pub fn at_each_file_operation<A, B>(
+  run: concurrent fn() -> A,
+  interfere: concurrent fn(Int) -> B,
+) -> (A, B?) {
+  // The test starts again after this rehearsal, so it leaves nothing behind but its count.
+  counted = sim.in_own_run(() => {
+    before = sim.file_operations()
+    _ = run()
+    concat(["{sim.file_operations() - before}"])
+  })
+
+  operations = counted.parse_digits(10) else panic("it's a count")
+  operation = each(1..=operations + 1)
+  results = sim.pause_at_file_operation(operation, 1m, run, interfere)
+  expect (results.1 is none) == (operation > operations)  // So no operation was left out.
+  results
+}
 
 // ## Rides
 
