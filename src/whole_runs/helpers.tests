@@ -195,6 +195,9 @@ pub fn cache_row(
   writer.take_text()
 }
 
+// An address that only differs from the fake server's at its start.
+pub fn other_server() -> Text { "x{peer_address("nominatim")}" }
+
 pub fn mall_row() -> Text { cache_row(mall_spot, the_mall) }
 
 pub fn write_cache(rows: [Text]) { write_file("places.cache", cache_header + rows.join("")) }
