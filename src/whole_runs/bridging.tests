@@ -1,12 +1,12 @@
 // Whole runs with --bridge.
 import io
 import tasks
-import server/scenarios { CommandResult, Peers, read_file, run_command, set_peer }
+import server/scenarios { CommandResult, Peers, read_file, run_command, set_peer, write_file }
 import ../position { Position }
 import ./helpers {
   FewCells, Nearby, Nominatim, any_age, cache_row, cached, command, expected_place, giving_up, kept,
-  labels_of, mall_row, mall_spot, north, report, run_ride, stored_rows, tally, tally_of, the_mall,
-  with_rides, write_cache, write_ride,
+  labels_of, mall_row, mall_spot, north, report, run_offline, run_ride, stored_rows, tally,
+  the_mall, with_rides, write_cache, write_ride,
 }
 
 with scenarios, Peers = Nominatim {}
@@ -16,10 +16,6 @@ fn at(latitude: Int) -> Position { Position { latitude, longitude: -100_200 } }
 
 const on_mall = at(51_500_230)  // This is in the cell of `mall_spot`.
 const drifted = at(51_500_260)  // This is just inside the next.
-
-fn run_offline(arguments: Str) -> CommandResult {
-  run_command(cached("{any_age} --offline {arguments}"))
-}
 
 test "short gaps are bridged, and a later run that bridges less keeps those labels" {
   with_rides(() => {
@@ -86,6 +82,31 @@ test "a gap isn't bridged next to no_place" {
         bridged: 0,
       ),
     }
+  })
+}
+
+test "a gap is bridged across the date line" {
+  with_rides(() => {
+    road = "Date Line Road"
+    write_cache([cache_row(Position { latitude: 316, longitude: -179_999_820 }, road)])
+    write_file(
+      "fiji.csv",
+      """
+        time,lat,lon
+        1,0.0003,180
+        2,0.0003,179.9999
+        3,0.0003,-180
+        4,0.0003,179.998
+        5,0.0003,-179.9999
+        6,0.0003,180.000001
+
+        """,
+    )
+    logs = [tally("fiji.csv", labeled: 4, unresolved: 2)]
+    expect run_offline("--bridge 1 fiji.csv")
+      == CommandResult { exit_code: 1, stdout: report(logs, saved: 3, reused: 3, bridged: 1) }
+
+    expect labels_of("fiji.csv") == [road, road, road, "no_answer", road, "bad_position"]
   })
 }
 
@@ -210,10 +231,11 @@ test "bridging changes only no_answer, and neither what's sent nor what's stored
     }
 
     // The lines on requests and the cache are as they were without --bridge.
-    lines = bridged.run.stdout.lines()
-    expect lines[..2] == report([tally_of("ride.csv")]).lines()[..2]
+    (lines, left) =
+      (bridged.run.stdout.lines(), bridged.labels.count(label => label == "no_answer"))
+    expect lines[..2] == report([tally("ride.csv", ride.size - left, left)]).lines()[..2]
     expect lines[2..] == plain.run.stdout.lines()[2..] + ["Bridged: {changed}"]
-    expect bridged.run.exit_code == if bridged.labels.has("no_answer") { 1 } else { 0 }
+    expect bridged.run.exit_code == if left == 0 { 0 } else { 1 }
   })
 }
 

@@ -7,7 +7,7 @@ import ../position { degrees_text }
 import ./helpers {
   Nominatim, any_age, at_each_file_operation, at_the_mall, cache_row, cached, camden_spot, command,
   expected_place, kept, labeled_at_the_mall, labeled_monday, labels_of, mall_row, mall_spot, report,
-  stored_rows, tally, the_mall, with_rides, write_cache,
+  run_offline, stored_rows, tally, the_mall, with_rides, write_cache,
 }
 
 with scenarios, Peers = Nominatim {}
@@ -51,6 +51,23 @@ test "even in an outage, a labeled log is replaced if the ride has changed or it
 
     expect run.exit_code == 1
     expect run.stdout == report([tally("monday.csv", unresolved: 2)], sent: 3)
+  })
+}
+
+test "a labeled log that an editor has saved again is kept, and one that's cut short isn't" {
+  with_rides(() => {
+    resaved = "\u{feff}time,lat,lon,place,unresolved\r\n"
+      + "\"1\",\"51.5\",\"-0.1\",\"{the_mall}\",\"\"\r\n\r\n"
+    for name in ["resaved.csv", "damaged.csv"] { write_file(name, "time,lat,lon\n1,51.5,-0.1\n") }
+    write_file("labeled/resaved.csv", resaved)
+    write_file("labeled/damaged.csv", "time,lat,lon,place,unresolved\n1,51.5,-0.1,\"The Mall, Lon")
+    write_cache([])
+    expect run_offline("resaved.csv damaged.csv") == CommandResult {
+      exit_code: 1,
+      stdout: report([kept("resaved.csv"), tally("damaged.csv", unresolved: 1)], reused: 0),
+    }
+
+    expect read_file("labeled/resaved.csv") == resaved and labels_of("damaged.csv") == ["no_answer"]
   })
 }
 

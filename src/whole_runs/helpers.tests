@@ -76,6 +76,10 @@ pub fn command(arguments: Str, out: Str = "labeled") -> Text {
 
 pub fn cached(arguments: Str) -> Text { command("--cache places.cache {arguments}") }
 
+pub fn run_offline(arguments: Str) -> CommandResult {
+  run_command(cached("{any_age} --offline {arguments}"))
+}
+
 pub const giving_up = "geotag: giving up on the server\n"
 
 // Tries the rest of the test once for each of `run`'s file operations, with `interfere` called just

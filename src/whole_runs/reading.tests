@@ -3,7 +3,7 @@ import io
 import server/scenarios { CommandResult, Peers, read_file, run_command, write_file }
 import ./helpers {
   Nominatim, any_age, cached, command, expected_place, labeled_monday, labels_of, mall_row, report,
-  tally, the_mall, with_rides, write_cache,
+  run_offline, tally, the_mall, with_rides, write_cache,
 }
 
 with scenarios, Peers = Nominatim {}
@@ -24,6 +24,28 @@ test "a log that can't be read is reported, and the rest are labeled" {
     expect run.exit_code == 1 and Peers.arrivals.size == 2
     expect read_file("labeled/monday.csv") == labeled_monday
     expect read_file("labeled/long.csv") is none
+  })
+}
+
+test "a header may have one byte-order mark, any case and spaces, but mustn't leave any doubt" {
+  with_rides(() => {
+    write_file("once.csv", "\u{feff}LATITUDE, Lng ,time\r\n51.5,-0.1,1\r\n\r\n91,-0.1,2\r\n")
+    write_file("twice.csv", "\u{feff}\u{feff}lat,lon\n51.5,-0.1\n")
+    write_file("nolon.csv", "time,lat\n1,51.5\n")
+    write_file("both.csv", "lat,Latitude,lon\n51.5,51.5,-0.1\n")
+    write_file("taken.csv", "lat,lon,Place\n51.5,-0.1,home\n")
+    write_cache([mall_row()])
+    expect run_offline("once.csv twice.csv nolon.csv both.csv taken.csv") == CommandResult {
+      exit_code: 1,
+      stdout: report([tally("once.csv", labeled: 1, unresolved: 1)], saved: 1, reused: 1),
+      stderr: """
+        geotag: skipped twice.csv: the header has no lat column
+        geotag: skipped nolon.csv: the header has no lon column
+        geotag: skipped both.csv: the header has more than one lat column
+        geotag: skipped taken.csv: the header already has a column named place
+
+        """,
+    }
   })
 }
 

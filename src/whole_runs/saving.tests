@@ -3,7 +3,10 @@ import tasks
 import server/scenarios {
   CommandResult, Peers, check_all_or_nothing, read_file, run_command, write_file,
 }
-import ./helpers { Nominatim, command, labeled_monday, monday, tuesday, with_rides }
+import ./helpers {
+  Nominatim, command, labeled_monday, labels_of, mall_row, mall_spot, monday, run_offline, the_mall,
+  tuesday, with_rides, write_cache, write_ride,
+}
 
 with scenarios, Peers = Nominatim {}
 
@@ -101,6 +104,18 @@ test "the run stops when a log can't be saved" {
     run = run_command(command("rides/monday.csv rides/tuesday.csv"))
     expect run.exit_code == 3 and run.stderr.contains("labeled/monday.csv")
     expect Peers.arrivals.size == 2
+  })
+}
+
+test "a run that stops has saved and reported the logs before that one, and no later one" {
+  with_rides(() => {
+    for name in ["first.csv", "blocked.csv", "last.csv"] { write_ride(name, [mall_spot]) }
+    write_file("labeled/blocked.csv/note.txt", "in the way\n")
+    write_cache([mall_row()])
+    run = run_offline("first.csv blocked.csv last.csv")
+    expect run.exit_code == 3 and run.stderr.contains("blocked.csv")
+    expect run.stdout == "first.csv: 1 labeled, 0 unresolved\n"
+    expect labels_of("first.csv") == [the_mall] and read_file("labeled/last.csv") is none
   })
 }
 

@@ -5,8 +5,8 @@ import tasks
 import time
 import server/scenarios { CommandResult, Peers, peer_address, read_file, run_command, write_file }
 import ./helpers {
-  Nominatim, at_each_file_operation, cache_header, cached, command, labeled_monday, mode_of, monday,
-  report, stored_rows, tally, with_rides, write_cache,
+  Nominatim, at_each_file_operation, cache_header, cached, command, labeled_monday, mall_row,
+  mode_of, monday, report, run_offline, stored_rows, tally, with_rides, write_cache,
 }
 
 with scenarios, Peers = Nominatim {}
@@ -68,6 +68,16 @@ test "a cache that could be an original, or is damaged, or can't be used, refuse
     expect run.stderr.contains(path) and run.stderr.contains(reason)
     expect scenarios.main_host().edit_disk(disk => copy disk.files) == before
     expect mode_of("rides/tuesday.csv") == 0o644 and mode_of("empty.csv") == 0o644
+  })
+}
+
+test "even another server's row refuses the run if it can't be read" {
+  with_rides(() => {
+    write_cache([mall_row(), "http://other,51.510058,-0.100197,yesterday,Camden\n"])
+    expect run_offline("rides/monday.csv") == CommandResult {
+      exit_code: 2,
+      stderr: "geotag: places.cache: line 3 can't be read, so mend it or remove it\n",
+    }
   })
 }
 
