@@ -69,7 +69,7 @@ test "a stored answer doesn't bridge once either clock says that it's too old" {
 
 // ## A model
 
-test "every ride of up to seven rows is bridged as the ticket says" {
+test "every ride of up to seven rows has exactly its short gaps within one place filled" {
   max_rows = each(1, 2, 5)
   var rides: List<Text> = [""]
   for _ in 0..7 {
