@@ -7,6 +7,7 @@ import ./finding { Finding, Lookup, Miss, Stored }
 import ./geocoder { Geocoder, NoAnswer }
 import ./grid { Tolerance }
 import ./label { Label }
+import ./patience { Outcome, Patience }
 import ./position { Position, degrees_text }
 import ./ride_log { Point }
 
@@ -14,21 +15,13 @@ import ./ride_log { Point }
 // same cell, but a ride that comes back later gets another try.
 const failure_age = 1m
 
-// A server that fails this many lookups before it's known is probably the wrong server.
-const max_opening_failures = 3
-
-// A known server is probably down once this many lookups in a row have met an outage.
-const max_outages = 20
-
 pub type CacheSize = Int where it >= 1, "must be at least 1"
 pub type CacheAge = Duration where it > 0s, "must be above 0s"
 
 // `saved` counts the points that reused an answer of the server's, and so needed no request.
 // `reused` counts those of them whose answer came from an earlier run.
-// `is_known` is true if the server has answered, or had a usable row as the run started.
-// `failures` counts the lookups in a row that lead toward giving up.
 // `lookups`, and the `rows` that were usable as the run started, let a claim say where a cached
-// label came from. `outages` says whether each of those lookups met one.
+// label came from.
 pub unique type Tagger {
   pub readonly geocoder: Geocoder,
   pub readonly saved: Int = 0,
@@ -38,10 +31,8 @@ pub unique type Tagger {
   tolerance: Tolerance,
   cache: lru.Lru<grid.Cell, Lookup>,
   max_age: CacheAge,
-  is_known: Bool = false,
-  failures: Size = 0,
+  patience: Patience = Patience(has_usable_row: false),
   lookups: ProofOnly<List<Lookup>> = proof_only([]),
-  outages: ProofOnly<List<Bool>> = proof_only([]),
   rows: ProofOnly<List<Row>> = proof_only([]),
 }
   claim lru.is_well_formed(@cache) and @cache.max_weight == 0
@@ -57,17 +48,10 @@ pub unique type Tagger {
 
   claim if @is_offline { @lookups.is_empty() }
 
-  // If no row was usable and the first three lookups fail, there's never a fourth.
-  claim if @rows.is_empty() and starts_with_three_failures(@lookups) { @lookups.size == 3 }
-
-  claim @is_known == @knows_server() and @outages.size == @lookups.size
-  claim if not @is_known {
-    @failures == @lookups.size and @failures <= max_opening_failures
-  }
-
-  // For a known server, the count is of the outages since the last lookup that wasn't one.
-  claim if @is_known {
-    @failures <= max_outages and ends_with_exactly(@failures, @outages)
+  // Giving up goes by these same rows and lookups.
+  claim @patience.had_usable_row == not @rows.is_empty()
+  claim @patience.outcomes.size == @lookups.size and every i in 0..@lookups.size {
+    (@patience.outcomes[i] is :answered) == @lookups[i].label.is_answer()
   }
 
 pub fn Tagger.new(
@@ -99,14 +83,15 @@ pub fn Tagger.use_file(edit self, take file: CacheFile, take rows: List<Row>) {
 
   // The server is known exactly if any row is its own, isn't in the future and is young enough.
   claim last Clock.now returned now
-    and @is_known == any row in old rows {
+    and @patience.knows_server() == any row in old rows {
       row.server == old file.server and row.answered <= now and now - row.answered < @max_age
     }
 
   (started, now) = (Clock.monotonic(), Clock.now())
   rows.retain(row => row.is_usable(file.server, @max_age, now))
   rows.sort_by(row => row.answered)
-  (@file, @rows, @is_known) = (file, proof_only(rows), not rows.is_empty())
+  (@file, @rows) = (file, proof_only(rows))
+  @patience = Patience(has_usable_row: not rows.is_empty())
   for row in rows {
     @cache_row(row, expires: started + (@max_age - (now - row.answered)))
   }
@@ -170,18 +155,24 @@ fn Tagger.label(edit self, position: Position?) -> Finding {
     last Geocoder.look_up(_, asked) returned given and asked == spot and given == answer
   }
 
-  // `lookups` and `outages` are a true record of what the server was asked, and of what came of it.
+  // `lookups` and the outcomes are a true record of what the server was asked, and of what came of
+  // it.
   claim Geocoder.look_up.calls.size <= 1
-  claim if Geocoder.look_up never called { @lookups == old @lookups and @outages == old @outages }
+  claim if Geocoder.look_up never called {
+    @lookups == old @lookups and @patience.outcomes == old @patience.outcomes
+  }
+
   claim every Geocoder.look_up(_, spot) returned answer {
     @lookups == old @lookups + [Lookup { spot, label: answer }]
-      and @outages == old @outages + [false]
+      and @patience.outcomes == old @patience.outcomes + [:answered]
   }
 
   claim if succeeds {
     every Geocoder.look_up(_, spot) failed e {
       @lookups == old @lookups + [Lookup { spot, label: :unresolved(:no_answer) }]
-        and @outages == old @outages + [e is NoAnswer { is_outage: true, .. }]
+        and @patience.outcomes
+          == old @patience.outcomes
+            + [if e is NoAnswer { is_outage: true, .. } { Outcome.outage } else { :refused }]
     }
   }
 
@@ -225,31 +216,22 @@ fn Tagger.label(edit self, position: Position?) -> Finding {
   point = position else return :bad_position
   cell = grid.cell_of(point, @tolerance)
   if @reuse(cell, Clock.monotonic()) is some(known) { return @finding_for(point, known) }
-  if @is_offline or @has_given_up() { return missed(point) }
+  if @is_offline or @patience.has_given_up() { return missed(point) }
 
   spot = cell.center()
-  (fresh, is_outage) = ask(edit @geocoder, spot)
+  (fresh, outcome) = ask(edit @geocoder, spot)
   lookup = Lookup { spot, label: fresh }
   proof stays_known(@lookups, @rows, lookup)
   @lookups = proof_only(@lookups + [lookup])
-  @outages = proof_only(@outages + [is_outage])
+  @patience.record(outcome)
   proof grid.center_is_in_the_cell(point, @tolerance)
   prove is_known_in(cell, lookup, @lookups, @rows)
 
-  if fresh.is_answer() { @is_known = true }
-  @failures = if is_outage or not @is_known { @failures + 1 } else { 0 }
-
   age = if fresh.is_answer() { @max_age } else { failure_age }
   _ = @cache.put(cell, lookup, weight: 0, expires: Clock.monotonic() + age)
-  if @has_given_up() { Log.line("geotag: giving up on the server") }
+  if @patience.has_given_up() { Log.line("geotag: giving up on the server") }
   if fresh.is_answer() and edit @file is some(file) { file.add(spot, fresh) }
   @finding_for(point, lookup)
-}
-
-fn Tagger.has_given_up(self) -> Bool {
-  claim result == @must_give_up()
-
-  @failures == if @is_known { max_outages } else { max_opening_failures }
 }
 
 fn Tagger.finding_for(self, point: Position, take lookup: Lookup) -> Finding {
@@ -297,15 +279,15 @@ fn Tagger.reuse(edit self, cell: grid.Cell, now: MonotonicTime) -> Lookup? {
   known
 }
 
-// Returns the spot's label, and whether the lookup met an outage.
-fn ask(edit server: Geocoder, spot: Position) -> (Label, Bool) {
+// Returns the spot's label, and what came of the lookup.
+fn ask(edit server: Geocoder, spot: Position) -> (Label, Outcome) {
   answer = server.look_up(spot) catch NoAnswer(failure) {
     (latitude, longitude) = (degrees_text(spot.latitude), degrees_text(spot.longitude))
     Log.line("geotag: no answer for {latitude},{longitude}: {failure.cause}")
-    return (:unresolved(:no_answer), failure.is_outage)
+    return (:unresolved(:no_answer), if failure.is_outage { :outage } else { :refused })
   }
 
-  (answer, false)
+  (answer, :answered)
 }
 
 // ## What the claims mean
@@ -359,24 +341,7 @@ pub spec fn Tagger.was_told_near(
     }
 }
 
-spec fn Tagger.asks_nothing(self) -> Bool { @is_offline or @must_give_up() }
-
-// A known server's last twenty lookups met an outage, or another's first three failed.
-spec fn Tagger.must_give_up(self) -> Bool {
-  if not @knows_server() { return starts_with_three_failures(@lookups) }
-  @outages.size >= 20 and every i in @outages.size - 20..@outages.size { @outages[i] }
-}
-
-spec fn Tagger.knows_server(self) -> Bool {
-  not @rows.is_empty() or any lookup in @lookups { lookup.label.is_answer() }
-}
-
-spec fn ends_with_exactly(count: Int, outages: [Bool]) -> Bool {
-  start = outages.size - count
-  0 <= start <= outages.size
-    and (every i in start..outages.size { outages[i] })
-    and (start == 0 or not outages[start - 1])
-}
+spec fn Tagger.asks_nothing(self) -> Bool { @is_offline or @patience.must_give_up() }
 
 spec fn is_row_for(row: Row, cell: grid.Cell, label: Label) -> Bool {
   cell.contains(row.spot) and row.answer == label
@@ -384,10 +349,6 @@ spec fn is_row_for(row: Row, cell: grid.Cell, label: Label) -> Bool {
 
 spec fn was_looked_up_in(cell: grid.Cell, label: Label, lookups: [Lookup]) -> Bool {
   any lookup in lookups { cell.contains(lookup.spot) and lookup.label == label }
-}
-
-spec fn starts_with_three_failures(lookups: [Lookup]) -> Bool {
-  lookups.size >= 3 and every i in 0..3 { not lookups[i].label.is_answer() }
 }
 
 proof fn stays_known(lookups: [Lookup], rows: [Row], next: Lookup) {
