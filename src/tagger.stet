@@ -54,6 +54,20 @@ pub unique type Tagger {
     (@patience.outcomes[i] is :answered) == @lookups[i].label.is_answer()
   }
 
+  // How the run was set up never changes, and only `use_file` sets its rows.
+  claim every method {
+    @tolerance == old @tolerance and @is_offline == old @is_offline
+  }
+  claim every method except [use_file] { @rows == old @rows and @file?.server == old @file?.server }
+
+  // Every request is counted as sent, and an offline run sends none.
+  claim every method {
+    @geocoder.requests == old @geocoder.requests + web.Client.send.calls.size
+  }
+  claim every method {
+    if old @is_offline { web.Client.send never called }
+  }
+
 pub fn Tagger.new(
   take geocoder: Geocoder,
   tolerance: Tolerance,
@@ -75,7 +89,6 @@ pub fn Tagger.use_file(edit self, take file: CacheFile, take rows: List<Row>) {
   proved require @lookups.is_empty()
 
   claim @file is some(held) and held.server == old file.server
-  claim @is_offline == old @is_offline
 
   // Only the file's own rows are used, and none that's dated in the future.
   claim last Clock.now returned now
@@ -113,11 +126,7 @@ pub fn Tagger.label_all(edit self, points: [Point]) -> List<Finding> {
       and every i in 0..points.size { @is_right_finding(points[i].position, result[i]) }
   }
 
-  claim @tolerance == old @tolerance and @is_offline == old @is_offline
-  claim if old @is_offline { web.Client.send never called }
-
   // The counts carry on from log to log, and no point adds to both the lookups and the saved.
-  claim @geocoder.requests == old @geocoder.requests + web.Client.send.calls.size
   claim if succeeds {
     old @saved <= @saved <= old @saved + points.size - Geocoder.look_up.calls.size
   }
@@ -127,24 +136,58 @@ pub fn Tagger.label_all(edit self, points: [Point]) -> List<Finding> {
 
 fn Tagger.label(edit self, position: Position?) -> Finding {
   claim if succeeds { @is_right_finding(position, result) }
-  claim @tolerance == old @tolerance and @is_offline == old @is_offline
-  claim @rows == old @rows and @file?.server == old @file?.server
-  claim if old @is_offline { web.Client.send never called }
+  claim if succeeds { @has_counted(position, result, old self) }
+  claim @has_recorded_calls_since(old self, succeeds)
 
-  // An answer that this run didn't get is counted as reused, and has passed `reuse`'s test of its
-  // age.
-  claim if succeeds and position is some(point) and result.label().is_answer() {
-    cell = grid.cell_of(point, @tolerance)
-    if @reused == old @reused {
-      was_looked_up_in(cell, result.label(), @lookups)
-    } else {
-      @reused == old @reused + 1
-        and @saved == old @saved + 1
-        and last Tagger.reuse(_, asked, _) returned some(known)
-        and asked == cell
-        and result == :answered(known)
-    }
+  // A point that was looked up isn't counted as saved, even if its answer then couldn't be stored.
+  claim Geocoder.look_up.calls.size + @saved <= old @saved + 1
+
+  // Only `look_up` asks or stores, for the point's own cell, once the cache has nothing usable
+  // there.
+  claim never uses Geocoder.look_up except [Tagger.look_up]
+  claim never uses CacheFile.add except [Tagger.look_up]
+  claim before Tagger.look_up(_, cell) {
+    position is some(point)
+      and cell == grid.cell_of(point, old @tolerance)
+      and last Tagger.reuse(_, cell) returned none
   }
+
+  // Such a cell is left unasked exactly when the run is offline or had to give up, which is final.
+  claim if Tagger.reuse returned none {
+    (Geocoder.look_up never called) == (old self).asks_nothing()
+  }
+
+  claim if (old self).asks_nothing() { @asks_nothing() and @lookups == old @lookups }
+
+  // Otherwise the point's label is left in the cache for its cell.
+  claim if succeeds and position is some(point) and not (old self).asks_nothing() {
+    lru.value_of(@cache, grid.cell_of(point, @tolerance))?.label == result.label()
+  }
+
+  point = position else return :bad_position
+  cell = grid.cell_of(point, @tolerance)
+  if @reuse(cell, Clock.monotonic()) is some(known) { return @finding_for(point, known) }
+  if @is_offline or @patience.has_given_up() { return missed(point) }
+
+  proof grid.center_is_in_the_cell(point, @tolerance)
+  lookup = @look_up(cell)
+  @finding_for(point, lookup)
+}
+
+// Asks the server about a cell and caches what comes of that. Fails if an answer can't be stored.
+fn Tagger.look_up(edit self, cell: grid.Cell) -> Lookup {
+  proved require not @asks_nothing() and cell.contains(cell.center())
+
+  claim Geocoder.look_up called and @has_recorded_calls_since(old self, succeeds)
+  claim @saved == old @saved and @reused == old @reused
+  claim if succeeds {
+    @lookups == old @lookups + [result]
+      and lru.value_of(@cache, cell) == result
+      and cell.contains(result.spot)
+  }
+
+  // The server is only asked about the cell's center, and so never learns the point itself.
+  claim before Geocoder.look_up(_, spot) { spot == cell.center() }
 
   // With a cache file, each answer is stored before this returns, and nothing else ever is.
   claim if succeeds and old @file is not none {
@@ -155,83 +198,35 @@ fn Tagger.label(edit self, position: Position?) -> Finding {
     last Geocoder.look_up(_, asked) returned given and asked == spot and given == answer
   }
 
-  // `lookups` and the outcomes are a true record of what the server was asked, and of what came of
-  // it.
-  claim Geocoder.look_up.calls.size <= 1
-  claim if Geocoder.look_up never called {
-    @lookups == old @lookups and @patience.outcomes == old @patience.outcomes
+  lookup = @ask(cell.center())
+  prove is_known_in(cell, lookup, @lookups, @rows)
+
+  age = if lookup.label.is_answer() { @max_age } else { failure_age }
+  _ = @cache.put(cell, lookup, weight: 0, expires: Clock.monotonic() + age)
+  if lookup.label.is_answer() and edit @file is some(file) { file.add(lookup.spot, lookup.label) }
+  lookup
+}
+
+// Asks the server about a spot, records what comes of that, and reports a failure or giving up.
+fn Tagger.ask(edit self, spot: Position) -> Lookup {
+  proved require not @asks_nothing()
+
+  claim Geocoder.look_up called and @has_recorded_calls_since(old self, succeeds)
+
+  var outcome = Outcome.answered
+  label = @geocoder.look_up(spot) catch NoAnswer(failure) {
+    (latitude, longitude) = (degrees_text(spot.latitude), degrees_text(spot.longitude))
+    Log.line("geotag: no answer for {latitude},{longitude}: {failure.cause}")
+    outcome = if failure.is_outage { :outage } else { :refused }
+    :unresolved(:no_answer)
   }
 
-  claim every Geocoder.look_up(_, spot) returned answer {
-    @lookups == old @lookups + [Lookup { spot, label: answer }]
-      and @patience.outcomes == old @patience.outcomes + [:answered]
-  }
-
-  claim if succeeds {
-    every Geocoder.look_up(_, spot) failed e {
-      @lookups == old @lookups + [Lookup { spot, label: :unresolved(:no_answer) }]
-        and @patience.outcomes
-          == old @patience.outcomes
-            + [if e is NoAnswer { is_outage: true, .. } { Outcome.outage } else { :refused }]
-    }
-  }
-
-  // The server is only asked about the center of the point's cell, and never the point itself.
-  claim before Geocoder.look_up(_, spot) {
-    position is some(point) and spot == grid.cell_of(point, old @tolerance).center()
-  }
-
-  // A cell's label is cached, and the server isn't asked again unless that has expired or gone.
-  claim if succeeds and position is some(point) and not (old self).asks_nothing() {
-    lru.value_of(@cache, grid.cell_of(point, @tolerance))?.label == result.label()
-  }
-
-  claim before Geocoder.look_up(_, _) {
-    position is some(point)
-      and last Tagger.reuse(_, cell, _) returned none
-      and cell == grid.cell_of(point, old @tolerance)
-  }
-
-  // A cell with nothing cached is left unasked exactly when the run is offline or had to give up.
-  claim if Tagger.reuse returned none {
-    (Geocoder.look_up never called) == (old self).asks_nothing()
-  }
-
-  // Giving up is final.
-  claim if (old self).asks_nothing() { @asks_nothing() and @lookups == old @lookups }
-
-  // A point that was looked up isn't counted as saved.
-  claim Geocoder.look_up.calls.size + @saved <= old @saved + 1
-
-  // A point is counted as saved exactly when it gets an answer without a lookup.
-  claim if succeeds {
-    is_reused =
-      Geocoder.look_up never called and result.label() is :place(_) | :unresolved(:no_place)
-    @saved == old @saved + if is_reused { 1 } else { 0 }
-  }
-
-  // Every request is counted as sent.
-  claim @geocoder.requests == old @geocoder.requests + web.Client.send.calls.size
-
-  point = position else return :bad_position
-  cell = grid.cell_of(point, @tolerance)
-  if @reuse(cell, Clock.monotonic()) is some(known) { return @finding_for(point, known) }
-  if @is_offline or @patience.has_given_up() { return missed(point) }
-
-  spot = cell.center()
-  (fresh, outcome) = ask(edit @geocoder, spot)
-  lookup = Lookup { spot, label: fresh }
+  lookup = Lookup { spot, label }
   proof stays_known(@lookups, @rows, lookup)
   @lookups = proof_only(@lookups + [lookup])
   @patience.record(outcome)
-  proof grid.center_is_in_the_cell(point, @tolerance)
-  prove is_known_in(cell, lookup, @lookups, @rows)
-
-  age = if fresh.is_answer() { @max_age } else { failure_age }
-  _ = @cache.put(cell, lookup, weight: 0, expires: Clock.monotonic() + age)
   if @patience.has_given_up() { Log.line("geotag: giving up on the server") }
-  if fresh.is_answer() and edit @file is some(file) { file.add(spot, fresh) }
-  @finding_for(point, lookup)
+  lookup
 }
 
 fn Tagger.finding_for(self, point: Position, take lookup: Lookup) -> Finding {
@@ -277,17 +272,6 @@ fn Tagger.reuse(edit self, cell: grid.Cell, now: MonotonicTime) -> Lookup? {
 
   if known.label.is_answer() { @saved += 1 }
   known
-}
-
-// Returns the spot's label, and what came of the lookup.
-fn ask(edit server: Geocoder, spot: Position) -> (Label, Outcome) {
-  answer = server.look_up(spot) catch NoAnswer(failure) {
-    (latitude, longitude) = (degrees_text(spot.latitude), degrees_text(spot.longitude))
-    Log.line("geotag: no answer for {latitude},{longitude}: {failure.cause}")
-    return (:unresolved(:no_answer), if failure.is_outage { :outage } else { :refused })
-  }
-
-  (answer, :answered)
 }
 
 // ## What the claims mean
@@ -338,6 +322,48 @@ pub spec fn Tagger.was_told_near(
   })
     or any row in @rows {
       row.answer == label and grid.is_no_further(point, row.spot, tolerance)
+    }
+}
+
+// There has been one lookup at most, and `lookups` and the outcomes are a true record of what the
+// server was asked and what came of it. Only a call that fails, as a canceled one does, may leave a
+// failed lookup out.
+spec fn Tagger.has_recorded_calls_since(self, earlier: Tagger, has_succeeded: Bool) -> Bool {
+  Geocoder.look_up.calls.size <= 1
+    and (if Geocoder.look_up never called {
+      @lookups == earlier.lookups and @patience.outcomes == earlier.patience.outcomes
+    })
+    and (every Geocoder.look_up(_, spot) returned answer {
+      @has_added(Lookup { spot, label: answer }, :answered, earlier)
+    })
+    and if has_succeeded {
+      every Geocoder.look_up(_, spot) failed e {
+        outcome: Outcome = if e is NoAnswer { is_outage: true, .. } { :outage } else { :refused }
+        @has_added(Lookup { spot, label: :unresolved(:no_answer) }, outcome, earlier)
+      }
+    }
+}
+
+spec fn Tagger.has_added(self, lookup: Lookup, outcome: Outcome, earlier: Tagger) -> Bool {
+  @lookups == earlier.lookups + [lookup]
+    and @patience.outcomes == earlier.patience.outcomes + [outcome]
+}
+
+// A point is counted as saved exactly when it gets an answer without a lookup. An answer that this
+// run didn't get is also counted as reused, and has passed `reuse`'s test of its age.
+spec fn Tagger.has_counted(self, position: Position?, found: Finding, earlier: Tagger) -> Bool {
+  is_saved = Geocoder.look_up never called and found.label() is :place(_) | :unresolved(:no_place)
+  @saved == earlier.saved + (if is_saved { 1 } else { 0 })
+    and if position is some(point) and found.label().is_answer() {
+      cell = grid.cell_of(point, @tolerance)
+      if @reused == earlier.reused {
+        was_looked_up_in(cell, found.label(), @lookups)
+      } else {
+        @reused == earlier.reused + 1
+          and is_saved
+          and last Tagger.reuse(_, cell) returned some(cached)
+          and found == :answered(cached)
+      }
     }
 }
 
