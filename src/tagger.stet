@@ -40,7 +40,7 @@ pub unique type Tagger {
   // Whatever is cached for a cell came from a lookup inside that cell, or from a row for a spot
   // there.
   claim every cell: grid.Cell {
-    if lru.value_of(@cache, cell) is some(known) { is_known_in(cell, known, @lookups, @rows) }
+    if lru.value_of(@cache, cell) is some(cached) { is_recorded_in(cell, cached, @lookups, @rows) }
   }
 
   // Only the rows of the file's own server are used.
@@ -114,8 +114,8 @@ fn Tagger.cache_row(edit self, row: Row, expires: MonotonicTime) {
   proved require @rows.has(row)
 
   stored = Stored { answered: row.answered, expires }
-  known = Lookup { spot: row.spot, label: row.answer, stored }
-  _ = @cache.put(grid.cell_of(row.spot, @tolerance), known, weight: 0, expires)
+  cached = Lookup { spot: row.spot, label: row.answer, stored }
+  _ = @cache.put(grid.cell_of(row.spot, @tolerance), cached, weight: 0, expires)
 }
 
 // Returns a finding for each point, even if the server fails. Fails if an answer can't be stored.
@@ -166,7 +166,7 @@ fn Tagger.label(edit self, position: Position?) -> Finding {
 
   point = position else return :bad_position
   cell = grid.cell_of(point, @tolerance)
-  if @reuse(cell, Clock.monotonic()) is some(known) { return @finding_for(point, known) }
+  if @reuse(cell, Clock.monotonic()) is some(cached) { return @finding_for(point, cached) }
   if @is_offline or @patience.has_given_up() { return missed(point) }
 
   proof grid.center_is_in_the_cell(point, @tolerance)
@@ -199,7 +199,7 @@ fn Tagger.look_up(edit self, cell: grid.Cell) -> Lookup {
   }
 
   lookup = @ask(cell.center())
-  prove is_known_in(cell, lookup, @lookups, @rows)
+  prove is_recorded_in(cell, lookup, @lookups, @rows)
 
   age = if lookup.label.is_answer() { @max_age } else { failure_age }
   _ = @cache.put(cell, lookup, weight: 0, expires: Clock.monotonic() + age)
@@ -222,7 +222,7 @@ fn Tagger.ask(edit self, spot: Position) -> Lookup {
   }
 
   lookup = Lookup { spot, label }
-  proof stays_known(@lookups, @rows, lookup)
+  proof stays_recorded(@lookups, @rows, lookup)
   @lookups = proof_only(@lookups + [lookup])
   @patience.record(outcome)
   if @patience.has_given_up() { Log.line("geotag: giving up on the server") }
@@ -230,7 +230,7 @@ fn Tagger.ask(edit self, spot: Position) -> Lookup {
 }
 
 fn Tagger.finding_for(self, point: Position, take lookup: Lookup) -> Finding {
-  proved require is_known_in(grid.cell_of(point, @tolerance), lookup, @lookups, @rows)
+  proved require is_recorded_in(grid.cell_of(point, @tolerance), lookup, @lookups, @rows)
 
   claim result.label() == lookup.label
   claim if lookup.label.is_answer() { result == :answered(lookup) }
@@ -245,33 +245,33 @@ fn missed(point: Position) -> Finding {
 
 // Returns the cell's lookup if it's cached and hasn't expired, and counts the request that saves.
 fn Tagger.reuse(edit self, cell: grid.Cell, now: MonotonicTime) -> Lookup? {
-  claim if lru.live_value_of(old @cache, cell, now) is some(known)
-      and known.stored is some(stored) {
+  claim if lru.live_value_of(old @cache, cell, now) is some(cached)
+      and cached.stored is some(stored) {
     last Clock.now returned date
-      and result == if date - stored.answered < @max_age { known } else { none }
+      and result == if date - stored.answered < @max_age { cached } else { none }
   } else {
     result == lru.live_value_of(old @cache, cell, now)
   }
 
-  claim if result is some(known) {
-    lru.value_of(@cache, cell) == known and is_known_in(cell, known, @lookups, @rows)
+  claim if result is some(cached) {
+    lru.value_of(@cache, cell) == cached and is_recorded_in(cell, cached, @lookups, @rows)
   }
 
   // Whatever is counted as reused is this server's answer for a spot in the cell, and young enough.
   claim @reused == old @reused
-    or (result is some(known) and last Clock.now returned date and any row in @rows {
-      is_row_for(row, cell, known.label) and date - row.answered < @max_age
+    or (result is some(cached) and last Clock.now returned date and any row in @rows {
+      is_row_for(row, cell, cached.label) and date - row.answered < @max_age
     })
 
-  known = try @cache.get(cell, now)
-  if known.stored is some(stored) {
+  cached = try @cache.get(cell, now)
+  if cached.stored is some(stored) {
     // The cache's own clock stands still while a laptop sleeps.
     if Clock.now() - stored.answered >= @max_age { return none }
     @reused += 1
   }
 
-  if known.label.is_answer() { @saved += 1 }
-  known
+  if cached.label.is_answer() { @saved += 1 }
+  cached
 }
 
 // ## What the claims mean
@@ -296,17 +296,18 @@ pub spec fn Tagger.is_right_finding(self, position: Position?, found: Finding) -
   }
 }
 
-spec fn is_known_in(cell: grid.Cell, known: Lookup, lookups: [Lookup], rows: [Row]) -> Bool {
+// The lookup is for a spot in the cell, and is one of this run's or comes from a usable row.
+spec fn is_recorded_in(cell: grid.Cell, lookup: Lookup, lookups: [Lookup], rows: [Row]) -> Bool {
   opaque
-  cell.contains(known.spot)
-    and known.label is not :unresolved(:bad_position)
-    and is_recorded(known, lookups, rows)
+  cell.contains(lookup.spot)
+    and lookup.label is not :unresolved(:bad_position)
+    and is_recorded(lookup, lookups, rows)
 }
 
-spec fn is_recorded(known: Lookup, lookups: [Lookup], rows: [Row]) -> Bool {
-  stored = known.stored else return lookups.has(known)
+spec fn is_recorded(lookup: Lookup, lookups: [Lookup], rows: [Row]) -> Bool {
+  stored = lookup.stored else return lookups.has(lookup)
   any row in rows {
-    row.spot == known.spot and row.answer == known.label and row.answered == stored.answered
+    row.spot == lookup.spot and row.answer == lookup.label and row.answered == stored.answered
   }
 }
 
@@ -377,9 +378,11 @@ spec fn was_looked_up_in(cell: grid.Cell, label: Label, lookups: [Lookup]) -> Bo
   any lookup in lookups { cell.contains(lookup.spot) and lookup.label == label }
 }
 
-proof fn stays_known(lookups: [Lookup], rows: [Row], next: Lookup) {
-  claim every cell: grid.Cell, known: Lookup {
-    if is_known_in(cell, known, lookups, rows) { is_known_in(cell, known, lookups + [next], rows) }
+proof fn stays_recorded(lookups: [Lookup], rows: [Row], next: Lookup) {
+  claim every cell: grid.Cell, cached: Lookup {
+    if is_recorded_in(cell, cached, lookups, rows) {
+      is_recorded_in(cell, cached, lookups + [next], rows)
+    }
   }
 }
 
