@@ -1,13 +1,14 @@
 // Labels a list of log files, one after another, and reports on them.
 import csv
 import file_changes { Snapshot }
-import file_details
 import io
 import system
 import web
 import ./bridge
 import ./cache_file { CacheFile }
 import ./label { Label }
+import ./messages { shown }
+import ./privacy { is_private, mode_of, private_mode }
 import ./ride_log { RideLog }
 import ./tagger { Tagger }
 
@@ -166,7 +167,10 @@ pub fn run(jobs: [Job], folder: Path, edit tagger: Tagger, bridging: bridge.Limi
     // The two are never mixed, since the earlier one's tolerance is unknown.
     earlier = read_replaceable(job.output)
     if earlier is some(file) and log.is_better_labeled_in(file, labels) {
-      if privately and mode_of(job.output) != 0o600 { save(job.output, file, earlier, privately) }
+      if privately and mode_of(job.output) != private_mode {
+        save(job.output, file, earlier, privately)
+      }
+
       Console.line("{shown(job.input)}: kept the earlier labeled log")
       is_complete = false
       continue
@@ -216,17 +220,9 @@ fn save(path: Path, contents: [u8], take earlier: List<u8>?, privately: Bool) {
     io.save_private(path, contents)
   } else {
     // If the earlier file went just now, `io.save` would make a public one.
-    Snapshot { bytes: earlier }.replace_if_unchanged(path, contents, mode: 0o600)
+    Snapshot { bytes: earlier }.replace_if_unchanged(path, contents, mode: private_mode)
   }
 }
-
-// Returns true if a file's mode keeps anyone from reading it, or can't be found out.
-fn is_private(path: Path) -> Bool {
-  found = mode_of(path) catch _ { return true }
-  found is some(mode) and (mode & 0o444) != 0o444
-}
-
-fn mode_of(path: Path) -> Int? { file_details.metadata(path, follow: true)?.mode }
 
 // Reports a log that can't be read, and returns none for it.
 fn read_log(path: Path) -> RideLog? {
@@ -245,8 +241,6 @@ fn read_log(path: Path) -> RideLog? {
     none
   }
 }
-
-fn shown(path: Path) -> LogLine { system.unquoted_line(path.display()) }
 
 data Tally { labeled: Int = 0, unresolved: Int = 0 }
 

@@ -1,12 +1,11 @@
 // Keeps a server's answers in a private file, which one run uses at a time.
 import file_details
 import io
-import system
 import ./cache_rows { Damage, Row }
 import ./label { Label }
+import ./messages { shown }
 import ./position { Position }
-
-const private_mode = 0o600
+import ./privacy { private_mode }
 
 // An open cache file. Other runs are kept out until it's dropped. `added` counts this run's rows.
 pub unique type CacheFile {
@@ -31,8 +30,6 @@ pub Refusal is Shown {
     }
   }
 }
-
-fn shown(path: Path) -> LogLine { system.unquoted_line(path.display()) }
 
 // Opens the file for `server`'s answers, and returns it with the rows of any server that it has.
 // It can't be one of `others`, even one that's missing. A file that's refused is left as it was.
