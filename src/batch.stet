@@ -5,10 +5,10 @@ import system
 import web
 import ./bridge
 import ./cache_file { CacheFile }
-import ./label { Label }
 import ./messages { shown }
 import ./output_file { LabeledRide }
 import ./privacy { is_private }
+import ./report { Outcome, Report, Tally }
 import ./ride_log { RideLog }
 import ./tagger { Tagger }
 
@@ -69,85 +69,76 @@ fn identity(path: Path) -> (Int, Int)? { io.stat(path).map(stat => (stat.device,
 // `no_answer`. It stops at the first log or answer that can't be saved, since the requests for the
 // rest would be wasted too.
 pub fn run(jobs: [Job], folder: Path, edit tagger: Tagger, bridging: bridge.Limits?) -> Bool {
-  claim never uses files except [files.read, output_file.save_or_keep, CacheFile.add]
-
-  // What goes to a job's output is its own log, with the labels that were made for that log's
-  // points, and whether its own original was found to be private.
-  claim before output_file.save_or_keep(ride, path, _) {
-    last read_log(input) returned some(log)
-      and jobs.any(job => identical(job, Job { input, output: path }))
-      and last is_private(checked) returned answer
-      and identical(checked, input)
-      and last Tagger.label_all(_, points) returned findings
-      and points == log.points
-      and last bridge.labels(given, limits) returned labels
-      and given == findings
-      and limits == bridging
-      and identical(ride, LabeledRide { original: input, was_private: answer, log, labels })
+  claim never uses files except [run_job]
+  claim before run_job(job, _, _, limits) {
+    jobs.any(planned => identical(planned, job)) and limits == bridging
   }
 
-  // A run isn't called complete if a log wasn't saved, or if a point is left with no answer.
-  claim if succeeds and result {
-    output_file.save_or_keep.calls.size == jobs.size
-      and output_file.save_or_keep never failed
-      and output_file.save_or_keep never returned :kept
-  }
-
-  claim if succeeds and result {
+  // Every job is run, and the run is complete exactly when each was saved with every answer.
+  claim if succeeds { run_job.calls.size == jobs.size and run_job never failed }
+  claim if succeeds {
     every job in jobs {
-      any output_file.save_or_keep(_, path, _) returned :saved { identical(path, job.output) }
+      any run_job(done, _, _, _) returned _ { identical(done, job) }
     }
   }
 
-  claim if succeeds and result {
-    every bridge.labels(_, _) returned labels { not labels.has(:unresolved(:no_answer)) }
+  claim if succeeds {
+    result == every run_job(_, _, _, _) returned outcome {
+      outcome is :saved(_, has_every_answer) and has_every_answer
+    }
   }
 
   // An offline run sends nothing.
   claim if old tagger.is_offline { web.Client.send never called }
 
-  // Nothing else makes it incomplete.
-  claim if succeeds and not result {
-    read_log returned none
-      or output_file.save_or_keep returned :kept
-      or any bridge.labels(_, _) returned labels { labels.has(:unresolved(:no_answer)) }
-  }
-
-  var total = Tally {}, bridged = 0, is_complete = true
+  var report = Report(), is_complete = true
   for job in jobs {
-    was_private = is_private(job.input)
-    log = read_log(job.input) else {
-      is_complete = false
-      continue
-    }
-
-    findings = tagger.label_all(log.points)
-    misses = findings.count(found => found is :missed(_))
-    labels = bridge.labels(findings, bridging)
-    if labels.has(:unresolved(:no_answer)) { is_complete = false }
-
-    ride = LabeledRide { original: job.input, was_private, log, labels }
-    if output_file.save_or_keep(ride, job.output, folder) is :kept {
-      Console.line("{shown(job.input)}: kept the earlier labeled log")
-      is_complete = false
-      continue
-    }
-
-    var tally = Tally {}
-    tally.add(ride.labels)
-    total.add(ride.labels)
-    bridged += misses - ride.labels.count(label => label is :unresolved(:no_answer))
-    Console.line("{shown(job.input)}: {tally}")
+    outcome = run_job(job, folder, edit tagger, bridging)
+    report.add(job.input, outcome)
+    if not outcome.is_complete() { is_complete = false }
   }
 
-  Console.line("Total: {total}")
-  Console.line("Requests: {tagger.geocoder.requests} sent, {tagger.saved} saved")
-  if tagger.file is some(file) {
-    Console.line("Cache: {tagger.reused} reused, {file.added} added")
-  }
-
-  if bridging is not none { Console.line("Bridged: {bridged}") }
+  report.print_totals(tagger, is_bridging: bridging is not none)
   is_complete
+}
+
+// Reads and labels one log, and saves it unless its earlier labeled log is better.
+fn run_job(job: Job, folder: Path, edit tagger: Tagger, bridging: bridge.Limits?) -> Outcome {
+  claim never uses files except [files.read, output_file.save_or_keep, CacheFile.add]
+
+  // What goes to the job's output is its own log, with the labels that were made for that log's
+  // points, and whether its own original was found to be private.
+  claim before output_file.save_or_keep(ride, path, _) {
+    identical(path, job.output)
+      and last is_private(job.input) returned was_private
+      and last read_log(job.input) returned some(log)
+      and last Tagger.label_all(_, points) returned findings
+      and points == log.points
+      and last bridge.labels(findings, bridging) returned labels
+      and identical(ride, LabeledRide { original: job.input, was_private, log, labels })
+  }
+
+  // The outcome is what happened to the log, and says whether a point is left with no answer.
+  claim output_file.save_or_keep.calls.size <= 1 and bridge.labels.calls.size <= 1
+  claim if succeeds {
+    match result {
+      :skipped => read_log returned none
+      :kept => output_file.save_or_keep returned :kept
+      :saved(_, has_every_answer) => output_file.save_or_keep returned :saved
+        and last bridge.labels returned labels
+        and has_every_answer == not labels.has(:unresolved(:no_answer))
+    }
+  }
+
+  was_private = is_private(job.input)
+  log = read_log(job.input) else return :skipped
+  findings = tagger.label_all(log.points)
+  labels = bridge.labels(findings, bridging)
+  ride = LabeledRide { original: job.input, was_private, log, labels }
+  match output_file.save_or_keep(ride, job.output, folder) {
+    :kept => :kept
+    :saved => :saved(Tally.of(findings, ride.labels), not ride.labels.has(:unresolved(:no_answer)))
+  }
 }
 
 // Reports a log that can't be read, and returns none for it.
@@ -166,15 +157,4 @@ fn read_log(path: Path) -> RideLog? {
     Log.line("geotag: skipped {shown(path)}: {reason}")
     none
   }
-}
-
-data Tally { labeled: Int = 0, unresolved: Int = 0 }
-
-fn Tally.add(edit self, labels: [Label]) {
-  @labeled += labels.count(label => label is :place(_))
-  @unresolved += labels.count(label => label is :unresolved(_))
-}
-
-Tally is Shown {
-  fn text(self) -> LogLine { "{@labeled} labeled, {@unresolved} unresolved" }
 }
