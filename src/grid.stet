@@ -111,16 +111,8 @@ fn longitude_length(latitude: Int) -> Int { longitude_lengths[latitude.abs() / o
 
 // ## What the claims mean
 
-// Whether two positions are no further apart than `tolerance`, with longitude measured at whichever
-// of their latitudes makes it longer.
-pub spec fn is_within(point: Position, other: Position, tolerance: Tolerance) -> Bool {
-  nearer_equator = min(point.latitude.abs(), other.latitude.abs())
-  north = (point.latitude - other.latitude).abs() * latitude_length
-  east = (point.longitude - other.longitude).abs() * longitude_lengths[nearer_equator / one_degree]
-  square(north) + square(east) <= square(tolerance * 1_000_000)
-}
-
-// The same for positions that may be on either side of the equator or the date line.
+// What "within the tolerance" means in every claim, whether the two are in one cell or on either
+// side of the equator or the date line.
 pub spec fn is_no_further(point: Position, spot: Position, tolerance: Tolerance) -> Bool {
   squared_distance(point, spot) <= square(tolerance * 1_000_000)
 }
@@ -128,12 +120,25 @@ pub spec fn is_no_further(point: Position, spot: Position, tolerance: Tolerance)
 // The square of the distance in micrometers from `spot` to the furthest point that's rounded down
 // to `point`, with longitude measured at whichever latitude between them makes it longest.
 spec fn squared_distance(point: Position, spot: Position) -> Int {
+  longitude_unit = longitude_lengths[nearest_equator(point, spot).abs() / one_degree]
+  square(height_between(point, spot) * latitude_length)
+    + square(width_between(point, spot) * longitude_unit)
+}
+
+spec fn height_between(point: Position, spot: Position) -> Int {
+  up = point.latitude - spot.latitude
+  max(up.abs(), (up + 1).abs())
+}
+
+spec fn width_between(point: Position, spot: Position) -> Int {
+  along = point.longitude - spot.longitude
+  max(short_way(along), short_way(along + 1))
+}
+
+// The latitude between the two that's nearest to the equator.
+spec fn nearest_equator(point: Position, spot: Position) -> Int {
   (south, north) = (min(point.latitude, spot.latitude), max(point.latitude, spot.latitude))
-  nearest_equator = if south > 0 { south } else if north < 0 { -north } else { 0 }
-  (up, along) = (point.latitude - spot.latitude, point.longitude - spot.longitude)
-  height = max(up.abs(), (up + 1).abs())
-  width = max(short_way(along), short_way(along + 1))
-  square(height * latitude_length) + square(width * longitude_lengths[nearest_equator / one_degree])
+  if south > 0 { south } else if north < 0 { north } else { 0 }
 }
 
 spec fn short_way(angle: Int) -> Int { min(angle.abs(), 360 * one_degree - angle.abs()) }
@@ -187,27 +192,22 @@ pub proof fn center_is_in_the_cell(point: Position, tolerance: Tolerance) {
   claim cell_of(point, tolerance).contains(cell_of(point, tolerance).center())
 }
 
-// No position in a point's cell is further from the point than the tolerance.
-pub proof fn cell_is_within_tolerance(point: Position, other: Position, tolerance: Tolerance) {
-  require cell_of(point, tolerance).contains(other)
+// No spot in a point's cell is further from the point than the tolerance.
+pub proof fn cell_is_within_tolerance(point: Position, spot: Position, tolerance: Tolerance) {
+  require cell_of(point, tolerance).contains(spot)
 
-  claim is_within(point, other, tolerance)
+  claim is_no_further(point, spot, tolerance)
 
   cell = cell_of(point, tolerance)
-  latitude = if point.latitude.abs() <= other.latitude.abs() {
-    point.latitude
-  } else {
-    other.latitude
-  }
-
   shorter_has_smaller_square(
-    (point.latitude - other.latitude).abs(),
+    height_between(point, spot),
     cell.latitudes.end - cell.latitudes.start,
     latitude_length,
   )
   shorter_has_smaller_square(
-    (point.longitude - other.longitude).abs(),
+    width_between(point, spot),
     cell.longitudes.end - cell.longitudes.start,
-    longitude_lengths[latitude.abs() / one_degree],
+    longitude_lengths[nearest_equator(point, spot).abs() / one_degree],
   )
+  prove cell.squared_diagonal_at(nearest_equator(point, spot)) <= square(tolerance * 1_000_000)
 }

@@ -391,29 +391,15 @@ pub proof fn labels_are_within_tolerance(tagger: Tagger, point: Position, label:
   require tagger.is_right_label(point, label)
 
   claim if label is not :unresolved(:no_answer) or not tagger.asks_nothing() {
-    any lookup in tagger.lookups {
-      lookup.label == label and grid.is_within(point, lookup.spot, tagger.tolerance)
-    }
-      or any row in tagger.rows {
-        row.answer == label and grid.is_within(point, row.spot, tagger.tolerance)
-      }
+    tagger.was_told_near(point, label, tagger.tolerance)
   }
 
-  prove every row in tagger.rows {
-    if grid.cell_of(point, tagger.tolerance).contains(row.spot) {
-      grid.is_within(point, row.spot, tagger.tolerance)
+  // Whether it was a lookup's or a row's, the spot is near because it's in the point's cell.
+  prove every spot: Position {
+    if grid.cell_of(point, tagger.tolerance).contains(spot) {
+      grid.is_no_further(point, spot, tagger.tolerance)
     }
   } by {
-    grid.cell_is_within_tolerance(point, row.spot, tagger.tolerance)
-  }
-
-  // A lookup's spot is near for the same reason as a row's: it's in the point's cell.
-  prove every lookup in tagger.lookups {
-    if grid.cell_of(point, tagger.tolerance).contains(lookup.spot) {
-      grid.is_within(point, lookup.spot, tagger.tolerance)
-    }
-  } by {
-    // No two spots in one cell are further apart than the tolerance.
-    grid.cell_is_within_tolerance(point, lookup.spot, tagger.tolerance)
+    grid.cell_is_within_tolerance(point, spot, tagger.tolerance)
   }
 }
