@@ -31,11 +31,10 @@ pub fn parse(text: Str) -> RideLog {
   // A named reader would refuse a log that repeats a heading.
   var reader = csv.reader(text, ',')
   columns: List<Text> = if reader.next() { reader.row } else { [] }
-  headings = columns.map(name => name.trim().lower_ascii())
-  latitude = find_column(headings, latitude_names)
-  longitude = find_column(headings, longitude_names)
+  latitude = find_column(columns, latitude_names)
+  longitude = find_column(columns, longitude_names)
   for name in label_columns {
-    if headings.has(name) { fail HeaderError.reserved(name) }
+    if columns.any(cell => is_heading(cell, [name])) { fail HeaderError.reserved(name) }
   }
 
   var points = List<Point>()
@@ -51,25 +50,36 @@ pub fn parse(text: Str) -> RideLog {
   RideLog { columns, points }
 }
 
+fn find_column(header: [Text], names: [Text]) -> Int {
+  if header.count(cell => is_heading(cell, names)) > 1 { fail HeaderError.ambiguous(names[0]) }
+  header.find_where(cell => is_heading(cell, names)) else fail HeaderError.missing(names[0])
+}
+
+// Returns true if the cell is one of `names`, in any case and with any spaces around it.
+fn is_heading(cell: Str, names: [Text]) -> Bool {
+  heading = cell.trim()
+  names.any(name => heading.equals_no_case_ascii(name))
+}
+
 // Returns true if a later row is a header, as where two logs were joined, and has a coordinate's
 // heading in another column than the first header does.
 fn moves_coordinates(row: [Text], latitude: Size, longitude: Size) -> Bool {
-  is_header = row.any(cell => is_heading(cell, latitude_names))
-    and row.any(cell => is_heading(cell, longitude_names))
+  is_header = row.any(cell => is_later_heading(cell, latitude_names))
+    and row.any(cell => is_later_heading(cell, longitude_names))
   if not is_header { return false }
 
   for column, cell in row {
-    if column != latitude and is_heading(cell, latitude_names) { return true }
-    if column != longitude and is_heading(cell, longitude_names) { return true }
+    if column != latitude and is_later_heading(cell, latitude_names) { return true }
+    if column != longitude and is_later_heading(cell, longitude_names) { return true }
   }
 
   false
 }
 
-// The reader only drops a byte-order mark at the start of the file.
-fn is_heading(cell: Str, names: [Text]) -> Bool {
-  heading = cell.trim_prefix("\u{feff}").trim()
-  names.any(name => heading.equals_no_case_ascii(name))
+// A later header may start with its own log's byte-order mark, since the reader only drops the one
+// at the start of the file. The first header gets no such allowance, so a second mark spoils it.
+fn is_later_heading(cell: Str, names: [Text]) -> Bool {
+  is_heading(cell.trim_prefix("\u{feff}"), names)
 }
 
 // `latitude` and `longitude` say which of the header's `width` columns hold the coordinates.
@@ -88,11 +98,6 @@ fn read_point(row: [Text], width: Size, latitude: Size, longitude: Size) -> Poin
   }
 
   Point { cells: row, position: position.parse(row[latitude], row[longitude]) }
-}
-
-fn find_column(headings: [Text], names: [Text]) -> Int {
-  if headings.count(heading => names.has(heading)) > 1 { fail HeaderError.ambiguous(names[0]) }
-  headings.find_where(heading => names.has(heading)) else fail HeaderError.missing(names[0])
 }
 
 // Returns true if a file has the header of a labeled log, which no log that `parse` accepts has.

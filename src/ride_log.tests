@@ -35,6 +35,13 @@ test "a header that leaves any doubt is refused" {
   expect parse("lat,lon,lon\n") fails HeaderError.ambiguous("lon")
 }
 
+test "a byte-order mark is ignored at the start of the file, and in a later header" {
+  expect parse("\u{feff}\u{feff}lat,lon\n") fails HeaderError.missing("lat")
+  expect parse("lat,\u{feff}lon\n") fails HeaderError.missing("lon")
+  expect parse("lat,lon,\u{feff}lat,\u{feff}place\n").columns.size == 4
+  expect parse("lat,lon\n\u{feff}lon,\u{feff}lat\n") fails HeaderError.moved(2)
+}
+
 test "a heading may repeat, if it isn't a coordinate's" {
   log = parse("time,lat,lon,accuracy,accuracy\nt1,1,2,3,4\n")
   expect log.labeled_text([:place("Here")])
