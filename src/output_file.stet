@@ -1,6 +1,7 @@
 // Saves a ride's labeled log, unless the one from an earlier run is better.
 import file_changes { Snapshot }
 import io
+import ./earlier_log
 import ./label { Label }
 import ./messages { shown }
 import ./privacy { is_private, mode_of, private_mode }
@@ -21,7 +22,7 @@ pub NotLabeled is Shown {
 pub fn read_replaceable(path: Path) -> List<u8>? {
   if io.stat(path)?.kind != :file { return none }
   file = io.read(path)
-  if not ride_log.is_labeled(file) { fail NotLabeled { path } }
+  if not earlier_log.is_labeled(file) { fail NotLabeled { path } }
   file
 }
 
@@ -41,14 +42,14 @@ pub fn save_or_keep(ride: LabeledRide, path: Path, folder: Path) -> Choice {
     was_read_from(path, replaced)
       and identical(to, path)
       and contents == ride.log.labeled_text(ride.labels).bytes
-      and not (replaced is some(file) and ride.log.is_better_labeled_in(file, ride.labels))
+      and not (replaced is some(file) and earlier_log.is_better(file, ride.log, ride.labels))
   }
 
   // An earlier labeled log that's better stays as it is, byte for byte.
   claim before keep(to, file, _) {
     was_read_from(path, file)
       and identical(to, path)
-      and ride.log.is_better_labeled_in(file, ride.labels)
+      and earlier_log.is_better(file, ride.log, ride.labels)
   }
 
   // An earlier copy is made private exactly when its own original was found to be.
@@ -59,7 +60,7 @@ pub fn save_or_keep(ride: LabeledRide, path: Path, folder: Path) -> Choice {
   claim if succeeds {
     save.calls.size == (if result is :saved { 1 } else { 0 })
       and save never failed
-      and (RideLog.is_better_labeled_in returned true) == (result is :kept)
+      and (earlier_log.is_better returned true) == (result is :kept)
   }
 
   // Otherwise another run could save better labels between the comparison and the save.
@@ -69,7 +70,7 @@ pub fn save_or_keep(ride: LabeledRide, path: Path, folder: Path) -> Choice {
   is_ride_private = ride.was_private or is_private(ride.original)
 
   earlier = read_replaceable(path)
-  if earlier is some(file) and ride.log.is_better_labeled_in(file, ride.labels) {
+  if earlier is some(file) and earlier_log.is_better(file, ride.log, ride.labels) {
     keep(path, file, is_ride_private)
     return :kept
   }

@@ -1,13 +1,13 @@
 // Reads a ride log, which is CSV with a header and a row for each point, and writes it with labels.
 import csv
-import ./label { Label, Reason }
+import ./label { Label }
 import ./position { Position }
 
 const latitude_names: List<Text> = ["lat", "latitude"]
 const longitude_names: List<Text> = ["lon", "lng", "longitude"]
 
 // The marker has a column of its own, so that no place's name can be mistaken for it.
-const label_columns: List<Text> = ["place", "unresolved"]
+pub const label_columns: List<Text> = ["place", "unresolved"]
 
 // `cells` is the point's whole row, including its time. `position` is none if it can't be read.
 pub data Point { cells: List<Text>, position: Position? }
@@ -98,54 +98,6 @@ fn read_point(row: [Text], width: Size, latitude: Size, longitude: Size) -> Poin
   }
 
   Point { cells: row, position: position.parse(row[latitude], row[longitude]) }
-}
-
-// Returns true if a file has the header of a labeled log, which no log that `parse` accepts has.
-pub fn is_labeled(file: [u8]) -> Bool {
-  text = file.utf8_lossy()
-  var reader = csv.reader(text, ',')
-  has_header = reader.next() catch _ { false }
-  has_header and reader.row.last_items(label_columns.size) == label_columns
-}
-
-// Returns true if `file` is a labeled copy of this very log that has fewer `no_answer` than
-// `labels`, or has a place when they have none.
-pub fn RideLog.is_better_labeled_in(self, file: [u8], labels: [Label]) -> Bool {
-  // A run that got every answer, and any place, always replaces the file.
-  claim if result {
-    labels.has(:unresolved(:no_answer)) or labels.all(label => label is :unresolved(_))
-  }
-
-  // A copy that has a place is never worse than labels that have none.
-  claim if @summarize(file) is some(earlier) and earlier.has_place {
-    result or any label in labels { label is :place(_) }
-  }
-
-  unanswered = labels.count(label => label is :unresolved(:no_answer))
-  has_place = labels.any(label => label is :place(_))
-  if unanswered == 0 and has_place { return false }
-
-  earlier = @summarize(file) else return false
-  earlier.unanswered < unanswered or (earlier.has_place and not has_place)
-}
-
-// `unanswered` counts a labeled log's `no_answer` rows.
-data Summary { unanswered: Size, has_place: Bool }
-
-// Returns none unless `file` is a labeled copy of this log.
-fn RideLog.summarize(self, file: [u8]) -> Summary? {
-  table = csv.rows(file.utf8_lossy(), ',') catch _ { return none }
-  if table.size != @points.size + 1 or table[0] != @columns + label_columns { return none }
-
-  rows = table[1..]
-  for i, row in rows {
-    if row.size != table[0].size or row[..@columns.size] != @points[i].cells { return none }
-  }
-
-  Summary {
-    unanswered: rows.count(row => row.last() == Reason.no_answer.name),
-    has_place: rows.any(row => not row[@columns.size].is_blank()),
-  }
 }
 
 // Returns the log as CSV, with each point's label at the end of its row.
