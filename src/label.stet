@@ -3,7 +3,7 @@
 // Why a point has no place.
 pub type Reason =
   | no_place      // The server knows of nothing there.
-  | no_answer     // The server failed, so another run may do better.
+  | no_answer     // The server failed, or wasn't asked because the run was offline or had given up.
   | bad_position  // The point's latitude or longitude is missing or invalid, or its row is short.
 
 pub type PlaceName = Text where not it.is_blank()
