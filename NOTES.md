@@ -80,9 +80,9 @@
 - The earlier labeled log is compared cell by cell, so its quoting and line ends don't matter. One
   that isn't valid CSV, or has a row of the wrong length, is replaced. It has a place if any `place`
   cell isn't blank, whatever marker is beside it.
-- Runs that share an `--out` take turns to compare and save a log, by locking that folder, and wait
-  for as long as that takes. If it can't be locked, they go ahead, and rule 7 may not hold between
-  them. On a network disk, the lock may only keep out runs on the same machine.
+- Runs that share an `--out` take turns to compare and save a log, by locking that folder. If it
+  can't be locked, they go ahead, and rule 7 may not hold between them. On a network disk, the lock
+  may only keep out runs on the same machine.
 - If another program changes or removes an earlier labeled log while it's being replaced, the run may
   stop there with exit 3.
 - A ride is private if its mode lacks any of the three read bits, or can't be found out, either when
