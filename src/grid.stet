@@ -209,5 +209,7 @@ pub proof fn cell_is_within_tolerance(point: Position, spot: Position, tolerance
     cell.longitudes.end - cell.longitudes.start,
     longitude_lengths[nearest_equator(point, spot).abs() / one_degree],
   )
+
+  // So the two are no further apart than the diagonal there, which `cell_of` claims to fit.
   prove cell.squared_diagonal_at(nearest_equator(point, spot)) <= square(tolerance * 1_000_000)
 }
