@@ -134,10 +134,15 @@ fn run_job(job: Job, folder: Path, edit tagger: Tagger, bridging: bridge.Limits?
   log = read_log(job.input) else return :skipped
   findings = tagger.label_all(log.points)
   labels = bridge.labels(findings, bridging)
+
+  // Counting first frees the findings before the save, when the most memory is in use.
+  tally = Tally.of(findings, labels)
+  has_every_answer = not labels.has(:unresolved(:no_answer))
+
   ride = LabeledRide { original: job.input, was_private, log, labels }
   match output_file.save_or_keep(ride, job.output, folder) {
     :kept => :kept
-    :saved => :saved(Tally.of(findings, ride.labels), not ride.labels.has(:unresolved(:no_answer)))
+    :saved => :saved(tally, has_every_answer)
   }
 }
 
